@@ -1,0 +1,56 @@
+// The pebble and the wall that it pays for. Other modules can change a Mural only through these
+// methods, so they choose where a stroke goes, but never its color, and can't take one back.
+import shading { Vec2 }
+import ./mark { Mark }
+import ./pebble { Pebble }
+import ./strata { Pigment }
+
+// When a speck was knocked off, and where in the round window.
+pub data Knock { time: F32, at: Vec2 }
+
+// One grain of the pebble. It's drawn as a speck just after its knock, and as a mark ever after.
+pub data Stroke { pigment: Pigment, scene: Int, mark: Mark, knock: Knock }
+
+// The scenes before `open_scene` are finished.
+pub type Mural {
+  pub readonly pebble: Pebble,
+  pub readonly strokes: List<Stroke> = [],
+  pub readonly open_scene: Int = 0,
+}
+  // There's one stroke for each grain that's gone, and it has that grain's color.
+  claim @strokes.size == @pebble.worn
+  claim every i in 0..@strokes.size { @strokes[i].pigment == @pebble.grains[i] }
+
+pub fn Mural.new(seed: Int) -> Mural { Mural { pebble: Pebble(seed) } }
+
+// Wears one grain off the pebble, and makes the mark with it. A bare core paints nothing.
+pub fn Mural.paint(edit self, mark: Mark, knock: Knock) {
+  claim @pebble.left() == max(old @pebble.left() - 1, 0)
+  claim @pebble.grains == old @pebble.grains and @pebble.jags == old @pebble.jags
+  claim @open_scene == old @open_scene
+
+  // No stroke is changed or lost, and none is added to a finished scene.
+  claim every i in 0..old @strokes.size { identical(@strokes[i], (old @strokes)[i]) }
+  claim every i in old @strokes.size..@strokes.size {
+    @strokes[i].scene == @open_scene and identical(@strokes[i].mark, mark)
+  }
+
+  pigment = @pebble.chip() else return
+  @strokes.push(Stroke { pigment, scene: @open_scene, mark, knock })
+}
+
+pub fn Mural.finish_scene(edit self) {
+  claim @open_scene == old @open_scene + 1
+  claim identical(@strokes, old @strokes) and identical(@pebble, old @pebble)
+
+  @open_scene += 1
+}
+
+// How many grains went into the scenes before this one.
+pub fn Mural.spent_before(self, scene: Int) -> Size {
+  @strokes.partition_point(stroke => stroke.scene < scene)
+}
+
+pub fn Mural.strokes_of(self, scene: Int) -> [Stroke] {
+  @strokes[@spent_before(scene)..@spent_before(scene + 1)]
+}
