@@ -26,7 +26,8 @@ pub fn Pebble.new(seed: Int) -> Pebble {
 
   var rng = random.new(seed), jags = List<Jag>()
   for corner in 0..corner_count {
-    jags.push(rng.below(500) + (if corner % 3 == 0 { 500 } else { 100 }))
+    is_point = corner is 0 | 3 | 4 | 8 | 11 | 13 | 16
+    jags.push(if is_point { 500 + rng.below(500) } else { 50 + rng.below(450) })
   }
 
   Pebble { grains: strata.grains(), jags }

@@ -1,0 +1,58 @@
+// Helpers for the tests that look at the picture.
+import test_tabs { BrowserTab, TestColor, css, open_blank_tab, wait }
+
+// At this size the wall is 400 pixels high, so there are four pixels to each of its units.
+pub fn open_world() -> BrowserTab {
+  tab = open_blank_tab()
+  tab.add_gpu()
+  tab.resize(800, 528)
+  tab.set_frame_rate(2)
+  tab.visit("/")
+  wait(1s)
+  tab
+}
+
+// Lets time pass, and draws only the end of it.
+pub fn let_pass(tab: BrowserTab, time: Duration) {
+  tab.set_gpu_drawing(false)
+  wait(time - 1s)
+  tab.set_gpu_drawing(true)
+  wait(1s)
+}
+
+// A hundred colors, from a grid over a rectangle of the picture.
+pub fn colors_in(tab: BrowserTab, left: F64, top: F64, width: F64, height: F64) -> List<TestColor> {
+  List.filled_by(100, k => {
+    tab.color_at(
+      css("canvas"),
+      left + width * (F64(k % 10) + 0.5) / 10,
+      top + height * (F64(k / 10) + 0.5) / 10,
+    )
+  })
+}
+
+pub fn colors_of(tab: BrowserTab, selector: Str) -> List<TestColor> {
+  box = tab.bounding_box(css(selector))
+  colors_in(tab, box.x, box.y, box.width, box.height)
+}
+
+pub type Hue = plaster | gray | ochre | red | green | blue | violet
+
+pub fn hue(color: TestColor) -> Hue {
+  (r, g, b) = (Int(color.r), Int(color.g), Int(color.b))
+  (most, least) = (max(r, max(g, b)), min(r, min(g, b)))
+  if (most - least) * 10 < most * 3 {
+    return if least > 170 { :plaster } else { :gray }
+  }
+
+  if most == g { return :green }
+  if most == b {
+    return if r > g { :violet } else { :blue }
+  }
+
+  if (g - b) * 4 > r - b { :ochre } else { :red }
+}
+
+pub fn count(colors: [TestColor], wanted: Hue) -> Int {
+  colors.count(color => hue(color) == wanted)
+}

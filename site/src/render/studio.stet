@@ -1,0 +1,32 @@
+// Draws the world. A Studio holds only what's on the GPU, and a new one can be made at any time.
+import browser
+import graphics as g
+import shading { srgb }
+import ../layout { Layout }
+import ../world { World }
+import ./agate { Agate }
+import ./grain
+import ./plaster
+import ./window
+
+const room = srgb(0x1d1714)
+
+pub type Studio { noises: g.Texture, agate: Agate }
+
+pub fn Studio.new(world: World) -> Studio {
+  noises = grain.tile()
+  Studio { noises, agate: Agate(world.mural.pebble, noises) }
+}
+
+pub fn Studio.draw(edit self, canvas: HTMLCanvasElement, world: World, layout: Layout) {
+  g.Frame.new(canvas).render_to_screen(room, (edit pass) => {
+    pass.camera = layout.camera(layout.wall.top_left, layout.wall.size.y / 100)
+    pass.fill(pixel => {
+      wall = plaster.color(pixel, @noises)
+      if pixel.position_2d().y < 100 { wall } else { room }
+    })
+
+    pass.camera = layout.camera(layout.window.center(), layout.window_radius())
+    window.draw(edit pass, @noises, @agate, world.gizzard, world.mural.pebble)
+  })
+}
