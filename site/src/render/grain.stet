@@ -36,3 +36,9 @@ pub inline fn at(pixel: g.Fragment, noises: g.Texture, place: Vec2) -> Grain {
   texel = pixel.sample(noises, place / period)
   Grain { smooth: texel.r - 0.5, other: texel.g - 0.5, cloudy: texel.b - 0.5 }
 }
+
+// The same for use inside a branch, where the GPU has to be told how much of it one pixel covers.
+pub inline fn scaled(noises: g.Texture, place: Vec2, pixel_size: F32) -> Grain {
+  texel = noises.sample(place / period, mip_level: max((pixel_size * 1024 / period).log2(), 0))
+  Grain { smooth: texel.r - 0.5, other: texel.g - 0.5, cloudy: texel.b - 0.5 }
+}

@@ -13,6 +13,10 @@ pub const jag_divisor = 30_000
 pub type Jag = Int where 0 <= it <= 1000
 pub type GrainCount = Int where 0 <= it <= 1_000_000
 
+const typical_jags: List<Jag> = [
+  900, 620, 520, 600, 880, 640, 260, 160, 260, 560, 900, 640, 560, 700, 400, 100, 160, 440,
+]
+
 // `grains` is all that the stone began with, from the outside in, and the first `worn` are gone.
 pub type Pebble {
   pub readonly grains: List<Pigment>,
@@ -25,10 +29,7 @@ pub fn Pebble.new(seed: Int) -> Pebble {
   claim result.worn == 0
 
   var rng = random.new(seed), jags = List<Jag>()
-  for corner in 0..corner_count {
-    is_point = corner is 0 | 3 | 4 | 8 | 11 | 13 | 16
-    jags.push(if is_point { 500 + rng.below(500) } else { 50 + rng.below(450) })
-  }
+  for jag in typical_jags { jags.push(jag + rng.below(100)) }
 
   Pebble { grains: strata.grains(), jags }
 }

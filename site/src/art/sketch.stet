@@ -1,0 +1,84 @@
+// The plan for one scene, and how it's fitted to the grains that will pay for it.
+import shading { vec2 }
+import ../chance { Chance }
+import ../rules/mark { Mark, Style }
+import ../rules/strata { Band, Pigment, SceneId }
+import ./shapes
+
+// A scene has its own units, with y running down from the top of the wall.
+pub const width: F32 = 160
+pub const height: F32 = 100
+pub const ground: F32 = 86
+
+// Each scene trails off this far into the place for the next, which is then painted around it.
+pub const overhang: F32 = 16
+
+// What a mark is a part of. The coats are painted in this order.
+pub type Coat = figure | earth | leaf | air | accent
+
+pub data Planned { coat: Coat, mark: Mark }
+
+pub type Sketch { pub chance: Chance, pub readonly planned: List<Planned> = [] }
+
+pub fn Sketch.new(seed: Int, scene: Int) -> Sketch {
+  Sketch { chance: Chance(seed, stream: scene) }
+}
+
+pub fn Sketch.add(edit self, coat: Coat, mark: Mark) { @planned.push(Planned { coat, mark }) }
+
+pub fn Sketch.add_all(edit self, coat: Coat, marks: [Mark]) {
+  for mark in marks { @add(coat, mark) }
+}
+
+pub fn Sketch.between(edit self, low: F32, high: F32) -> F32 { @chance.between(low, high) }
+
+pub fn Sketch.within(edit self, reach: F32) -> F32 { @chance.within(reach) }
+
+// The mineral that a coat waits for.
+pub fn pigment_for(coat: Coat, band: Band) -> Pigment {
+  match coat {
+    :earth if band == :heart => :ochre
+    :leaf if band == :heart => :malachite
+    :figure | :earth | :leaf => band.main
+    :air => band.air
+    :accent => band.accent
+  }
+}
+
+pub fn Sketch.marks_in(self, pigment: Pigment, band: Band) -> List<Mark> {
+  @planned
+    .filter(plan => pigment_for(plan.coat, band) == pigment)
+    .sorted_by(plan => Int(plan.coat))
+    .map(plan => plan.mark)
+}
+
+// One mark for each grain of the scene's layers, in the order that they'll wear away. So the sky
+// waits for the pale vein, and the sun for the bright one. Spare grains go to retouching.
+pub fn Sketch.fit(edit self, scene: SceneId) -> List<Mark> {
+  var fitted = List<Mark>()
+  for layer in strata.layers(scene) {
+    marks = @marks_in(layer.pigment, strata.band_of(scene))
+    broad = marks.filter(mark => mark.style.brush is :flat | :wash)
+    for k in 0..layer.grains { fitted.push(marks.get(k) else retouch(edit @chance, broad)) }
+  }
+
+  fitted
+}
+
+// A short stroke over one of the broad ones, or a blade of grass if there aren't any.
+fn retouch(edit chance: Chance, broad: [Mark]) -> Mark {
+  if broad.is_empty() {
+    root = vec2(chance.between(6, width), chance.between(ground + 3, height))
+    tip = root + vec2(chance.within(1), -chance.between(1, 3))
+    return shapes.sweep(root, tip, 0.1, 0.2, Style { tone: chance.between(0.3, 0.7), nearness: 1 })
+  }
+
+  under = broad[chance.below(broad.size)]
+  (t, across) = (chance.between(0, 1), chance.between(-0.9, 0.1))
+  drop = under.radius(t) * (if under.style.brush == :flat { across + 1 } else { across + 0.4 })
+  at = under.point(t) + vec2(0, drop)
+  reach = under.heading(t) * chance.between(1, 4)
+  tone = under.style.tone - under.style.shade * across + chance.between(-0.1, 0.13)
+  style = Style { tone, nearness: under.style.nearness }
+  shapes.sweep(at - reach, at + reach, 0.03, chance.between(0.15, 0.5), style)
+}

@@ -1,0 +1,33 @@
+// Turns the grinding in the gizzard into strokes on the wall.
+import shading { Vec2 }
+import ../rules/mark { Mark }
+import ../rules/mural { Knock, Mural }
+
+// These come slowly, so that the animal can be watched taking shape.
+const first_broad_strokes = 32
+
+// `strain` is the grinding that hasn't yet knocked anything off, in seconds.
+pub type Painter { marks: List<Mark>, done: Size = 0, strain: F32 = 0 }
+
+pub fn Painter.new(take marks: List<Mark>) -> Painter { Painter { marks } }
+
+pub fn Painter.is_done(self) -> Bool { @done >= @marks.size }
+
+// Specks come off only while the pebble is touching something, and from the place that it touches.
+pub fn Painter.grind(edit self, edit mural: Mural, effort: F32, contact: Vec2?, time: F32) {
+  @strain = min(@strain + effort, 0.4)
+  at = contact else return
+  while @marks.get(@done) is some(mark) and @strain >= @effort_for(mark) {
+    @strain -= @effort_for(mark)
+    mural.paint(mark, Knock { time, at })
+    @done += 1
+  }
+}
+
+fn Painter.effort_for(self, mark: Mark) -> F32 {
+  if @done < first_broad_strokes {
+    0.08
+  } else {
+    min(0.014 + mark.length() * mark.radius(0.5) * 2e-4, 0.04)
+  }
+}
