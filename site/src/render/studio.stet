@@ -22,14 +22,19 @@ pub fn Studio.new(world: World) -> Studio {
 pub fn Studio.draw(edit self, canvas: HTMLCanvasElement, world: World, layout: Layout) {
   @paint.follow(world.mural)
   scale = layout.wall.size.y / 100
-  g.Frame.new(canvas).render_to_screen(room, (edit pass) => {
+  frame = g.Frame.new(canvas)
+  (columns, rows) = (frame.width, frame.height)
+  frame.render_to_screen(room, (edit pass) => {
     pass.camera = layout.camera(layout.wall.top_left, scale)
     pass.fill(pixel => {
       wall = plaster.color(pixel, @noises)
       if pixel.position_2d().y < 100 { wall } else { room }
     })
 
+    wall_rows = (F32(rows) * layout.wall.size.y / layout.screen.y).to_int_clamped(0, rows)
+    pass.set_scissor(0, 0, columns, wall_rows)
     @paint.draw(edit pass, world.time, 1 / scale)
+    pass.set_scissor(0, 0, columns, rows)
     pass.camera = layout.camera(layout.window.center(), layout.window_radius())
     window.draw(edit pass, @noises, @agate, world.gizzard, world.mural.pebble)
     pass.camera = layout.camera(layout.wall.top_left, scale)

@@ -1,8 +1,9 @@
 // Hills, ground and rocks.
-import shading { Vec2, noise, vec2, vec3 }
+import shading { Vec2, mix, noise, vec2, vec3 }
 import ../art/shapes
 import ../art/sketch { Coat, Sketch }
 import ../rules/mark { Style }
+import ./plants { Plant }
 
 // Paints down from a skyline, thickly at the top and fading into mist `depth` below it.
 pub fn slope(
@@ -41,4 +42,35 @@ pub fn plain(edit scene: Sketch, horizon: F32) {
   slope(edit scene, :earth, skyline(edit scene, horizon, 3, 7), 34, 0.26, -4)
   slope(edit scene, :earth, skyline(edit scene, 83, 4, 7), 30, 0.36, -2)
   slope(edit scene, :earth, skyline(edit scene, 96, 6, 9), 34, 0.62, 2)
+}
+
+// A row of plants across the scene, with their roots near `level`.
+pub data Planting {
+  plant: Plant,
+  count: Size,
+  level: F32,
+  height: F32,
+  tone: F32,
+  nearness: F32,
+  from: F32 = 8,
+  to: F32 = sketch.width,
+}
+
+pub fn grow(edit scene: Sketch, row: Planting) {
+  for k in 0..row.count {
+    x = mix(row.from, row.to, (F32(k) + scene.between(0.1, 0.9)) / F32(row.count))
+    root = vec2(x, row.level + scene.within(1.5))
+    style = Style { tone: row.tone + scene.within(0.05), nearness: row.nearness }
+    height = row.height * scene.between(0.7, 1.15)
+    scene.add_all(:leaf, plants.marks(row.plant, edit scene.chance, root, height, style))
+  }
+}
+
+// A tall tree in front of the place where this scene meets the next.
+pub fn gatepost(edit scene: Sketch, plant: Plant) {
+  root = vec2(sketch.width + 2, sketch.height + 2)
+  scene.add_all(:leaf, plants.marks(plant, edit scene.chance, root, 96, Style {
+    tone: 0.9,
+    nearness: 5,
+  }))
 }
