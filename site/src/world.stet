@@ -1,13 +1,8 @@
 // Everything that moves. None of it is on the GPU.
-import shading { vec2 }
 import ./art/sketch { Sketch }
-import ./scenery/land { Planting }
-import ./scenery/sky
+import ./scenes/setting { Setting }
 import ./story/painter { Painter }
-import ./figures/figure { Figure }
 import ./figures/long_necks
-import ./figures/portrait { Sitting }
-import ./figures/pose { Placement, Pose }
 import ./rules/mural { Mural }
 import ./story/gizzard { Gizzard }
 
@@ -24,32 +19,7 @@ pub type World {
 pub fn World.new(seed: Int) -> World {
   mural = Mural(seed)
   var scene = Sketch(seed, 0)
-  host = Figure(long_necks.diplodocus(), Pose {})
-  portrait.paint(edit scene, host, Sitting { place: Placement { at: vec2(80, sketch.ground) } })
-  land.grow(edit scene, Planting {
-    plant: :tree_fern,
-    count: 5,
-    level: 73,
-    height: 20,
-    tone: 0.45,
-    nearness: -3,
-  })
-
-  land.grow(edit scene, Planting {
-    plant: :fern,
-    count: 10,
-    level: 101,
-    height: 13,
-    tone: 0.85,
-    nearness: 3,
-  })
-
-  land.gatepost(edit scene, :monkey_puzzle)
-  land.mountains(edit scene, 68)
-  land.plain(edit scene, 72)
-  sky.wash(edit scene, :air, 0.35, 0.05)
-  sky.sun(edit scene, vec2(40, 26), 9)
-  sky.cloud(edit scene, vec2(90, 22), 18)
+  Setting.fern_plain.compose(edit scene, long_necks.diplodocus())
   World { gizzard: Gizzard(seed, mural.pebble), mural, painter: Painter(scene.fit(0)) }
 }
 

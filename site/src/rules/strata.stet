@@ -10,7 +10,7 @@ pub type SceneId = Int where 0 <= it <= last_scene
 
 // The colors show how a mineral looks on plaster, as a thin wash, at full strength, and laid thick.
 pub table Pigment | thin: u32 | full: u32 | thick: u32 {
-  ochre           | 0xf8e7b4  | 0xd4942a  | 0x42200c
+  ochre           | 0xfcecbc  | 0xdc9426  | 0x4c1606
   sienna          | 0xfbe9d2  | 0xe89a5c  | 0x7c3416
   cinnabar        | 0xfad2b8  | 0xdc4426  | 0x6e140c
   malachite       | 0xdfedc6  | 0x449a66  | 0x092a26

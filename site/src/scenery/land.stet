@@ -74,3 +74,31 @@ pub fn gatepost(edit scene: Sketch, plant: Plant) {
     nearness: 5,
   }))
 }
+
+// Trees along the horizon.
+pub fn far_trees(edit scene: Sketch, plant: Plant, count: Size, height: F32) {
+  grow(edit scene, Planting { plant, count, level: 73, height, tone: 0.52, nearness: -3.5 })
+}
+
+// Dark plants along the bottom of the wall.
+pub fn undergrowth(edit scene: Sketch, plant: Plant, count: Size) {
+  grow(edit scene, Planting { plant, count, level: 101, height: 15, tone: 0.92, nearness: 3 })
+}
+
+pub fn boulders(edit scene: Sketch, count: Size, level: F32, size: F32, nearness: F32) {
+  for _ in 0..count {
+    at = vec2(scene.between(10, sketch.width), level + scene.within(2.5))
+    radius = size * scene.between(0.4, 1)
+    style = Style { tone: scene.between(0.55, 0.8), shade: -0.25, nearness }
+    scene.add(
+      :earth,
+      shapes.line(at, at + vec2(radius, radius * 0.2), radius, radius * 0.75, style),
+    )
+  }
+}
+
+// The dark patch under a figure, which makes it stand on the ground.
+pub fn footing(edit scene: Sketch, at: Vec2, reach: F32) {
+  style = Style { tone: 0.48, nearness: -0.5 }
+  scene.add(:earth, shapes.sweep(at - vec2(reach, 0), at + vec2(reach, 0), 0, reach * 0.05, style))
+}

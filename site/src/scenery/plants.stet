@@ -97,7 +97,8 @@ fn broadleaf(edit chance: Chance, root: Vec2, height: F32, style: Style) -> List
     leaves = Style { ..style, brush: :sponge, tone: style.tone * chance.between(0.65, 0.95) }
     spread = vec2(height * 0.04, 0)
     tree.push(shapes.line(fork, tip, height * 0.01, height * 0.003, style))
-    tree.push(shapes.line(tip - spread, tip + spread, 2 + height * 0.08, 2 + height * 0.07, leaves))
+    tree.push(shapes.sweep(tip - spread * 2.6, tip + spread * 2.6, 0.1, height * 0.05, style))
+    tree.push(shapes.line(tip - spread, tip + spread, 2 + height * 0.06, 2 + height * 0.06, leaves))
   }
 
   tree
