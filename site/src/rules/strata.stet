@@ -19,8 +19,8 @@ pub table Pigment | thin: u32 | full: u32 | thick: u32 {
   hematite        | 0xf8d8c2  | 0xbc4630  | 0x340b10
   realgar         | 0xfde8c8  | 0xf29446  | 0x962e14
   azurite         | 0xd8e6f2  | 0x3468b8  | 0x0a123a
-  purpurite       | 0xead8ea  | 0x82509e  | 0x1e0c30
-  rhodonite       | 0xfce4dc  | 0xe6849a  | 0x701e4c
+  purpurite       | 0xead8ea  | 0x7e568e  | 0x1e0c30
+  rhodonite       | 0xfce8da  | 0xde8a90  | 0x701e4c
 }
 
 pub table Band | main: Pigment | air: Pigment | accent: Pigment {

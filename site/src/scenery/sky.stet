@@ -4,6 +4,7 @@ import ../art/shapes
 import ../art/sketch { Coat, Sketch }
 import ../figures/pose { Placement }
 import ../rules/mark { Mark, Style }
+import ./land
 
 // Long washes, which change from one tone at the top of the wall to another at the horizon.
 pub fn wash(edit scene: Sketch, coat: Coat, top_tone: F32, low_tone: F32) {
@@ -55,11 +56,16 @@ pub fn fair(edit scene: Sketch, sun_at: Vec2, sun_radius: F32) {
   }
 }
 
-// A sky that's washed twice to make it dark, and then pricked with stars.
+// A sky that's washed over a solid ground to make it dark, and then pricked with stars.
 pub fn night(edit scene: Sketch) {
-  wash(edit scene, :earth, 0.9, 0.6)
-  wash(edit scene, :earth, 1, 0.66)
+  ground(edit scene, 0.85)
+  wash(edit scene, :earth, 0.98, 0.62)
   scatter(edit scene, :leaf, 70, 62, 0.38, Style { tone: 0, nearness: -8.5 })
+}
+
+// A solid coat, which keeps the plaster from showing through a dark wash.
+pub fn ground(edit scene: Sketch, tone: F32) {
+  land.slope(edit scene, :earth, land.skyline(edit scene, -2, 0, 7), 150, tone, -10)
 }
 
 // Dots from the top of the wall down to `bottom`, for stars, snow or sparks.

@@ -1,5 +1,5 @@
 // Scenes of the plains and the woods. Each is what surrounds the host, which is already painted.
-import shading { vec2 }
+import shading { Vec2, direction, vec2 }
 import ../art/shapes
 import ../art/sketch { Sketch }
 import ../figures/anatomy { Anatomy }
@@ -140,7 +140,7 @@ pub fn first_flowers(edit scene: Sketch, body: Anatomy) {
   sky.fair(edit scene, vec2(118, 22), 8)
 }
 
-fn flower(edit scene: Sketch, at: shading.Vec2) {
+fn flower(edit scene: Sketch, at: Vec2) {
   scene.add(:leaf, shapes.sweep(at + vec2(scene.within(3), 14), at, 0.1, 1.6, Style {
     brush: :comb,
     tone: 0.92,
@@ -149,7 +149,7 @@ fn flower(edit scene: Sketch, at: shading.Vec2) {
 
   (turn, size) = (scene.within(1), scene.between(2.2, 3.6))
   for k in 0..6 {
-    tip = at + shading.direction(turn + F32(k) * 1.05) * size
+    tip = at + direction(turn + F32(k) * 1.05) * size
     scene.add(:leaf, shapes.sweep(at, tip, 0, size * 0.3, Style { tone: 0, nearness: 3.1 }))
   }
 

@@ -5,18 +5,32 @@ import ../figures/anatomy { Anatomy }
 import ../figures/figure { Figure }
 import ../figures/portrait { Sitting }
 import ../figures/pose { Placement, Pose }
+import ../figures/skeleton
 import ../scenery/land
 import ../scenery/plants { Plant }
+import ./far_places
 import ./lowlands
+import ./nights
+import ./partings
 
 // `tree` stands at the scene's right edge.
-pub table Setting | title: Str             | tree: Plant    | x: F32 | scale: F32 | tone: F32 {
-  fern_plain      | "The fern plain"       | :tree_fern     | 84     | 1          | 0.76
-  nesting_ground  | "The nesting ground"   | :monkey_puzzle | 78     | 1          | 0.76
-  flood           | "A crossing in flood"  | :tree_fern     | 84     | 1          | 0.76
-  forest          | "Under the tall trees" | :monkey_puzzle | 84     | 1          | 0.78
-  rains           | "Out with the young"   | :tree_fern     | 78     | 1          | 0.76
-  first_flowers   | "The first flowers"    | :broadleaf     | 84     | 1          | 0.72
+pub table Setting | title: Str              | tree: Plant    | x: F32 | scale: F32 | tone: F32 {
+  fern_plain      | "The fern plain"        | :tree_fern     | 84     | 1          | 0.76
+  nesting_ground  | "The nesting ground"    | :monkey_puzzle | 78     | 1          | 0.76
+  flood           | "A crossing in flood"   | :tree_fern     | 84     | 1          | 0.76
+  forest          | "Under the tall trees"  | :monkey_puzzle | 84     | 1          | 0.78
+  rains           | "Out with the young"    | :tree_fern     | 78     | 1          | 0.76
+  first_flowers   | "The first flowers"     | :broadleaf     | 84     | 1          | 0.72
+  falls           | "A drink at the falls"  | :tree_fern     | 70     | 0.9        | 0.8
+  dunes           | "The long dry march"    | :monkey_puzzle | 108    | 0.72       | 0.8
+  rivals          | "A rival"               | :tree_fern     | 48     | 0.72       | 0.72
+  volcano         | "The mountain wakes"    | :monkey_puzzle | 102    | 0.85       | 0.8
+  shore           | "The inland sea"        | :tree_fern     | 90     | 0.95       | 0.74
+  snow            | "A winter in the north" | :monkey_puzzle | 96     | 0.85       | 0.72
+  night_lake      | "The lake by moonlight" | :broadleaf     | 72     | 0.9        | 0.24
+  comet           | "A new star"            | :monkey_puzzle | 68     | 0.85       | 0.26
+  bones           | "Under the silt"        | :tree_fern     | 80     | 1          | 0.9
+  cough           | "A cough by the river"  | :tree_fern     | 80     | 1          | 0.76
 }
 
 pub fn Setting.pose(self) -> Pose {
@@ -24,6 +38,12 @@ pub fn Setting.pose(self) -> Pose {
     :fern_plain | :forest | :first_flowers => Pose {}
     :nesting_ground => Pose { stoop: 0.72, sway: 1 }
     :flood => Pose { lift: 0.6, gape: 0.7, sway: 2 }
+    :falls | :night_lake => Pose { stoop: 0.96 }
+    :dunes | :snow => Pose { stoop: 0.18, sway: 3 }
+    :rivals | :volcano => Pose { lift: 0.8, gape: 1, sway: 1 }
+    :shore | :comet => Pose { lift: 0.7, sway: -2 }
+    :bones => Pose { crouch: 0.8, stoop: 0.8, gape: 0.5 }
+    :cough => Pose { stoop: 0.25, gape: 1.4, sway: 2 }
     :rains => Pose { stoop: 0.3, sway: -1 }
   }
 }
@@ -32,7 +52,12 @@ pub fn Setting.place(self) -> Placement { Placement { at: vec2(@x, sketch.ground
 
 pub fn Setting.compose(self, edit scene: Sketch, body: Anatomy) {
   (host, sitting) = (Figure(body, @pose()), Sitting { place: @place(), tone: @tone })
-  portrait.paint(edit scene, host, sitting)
+  if self == :bones {
+    skeleton.paint(edit scene, host, sitting)
+  } else {
+    portrait.paint(edit scene, host, sitting)
+  }
+
   land.footing(edit scene, sitting.place.at, 36 * @scale)
   match self {
     :fern_plain => lowlands.fern_plain(edit scene, body)
@@ -41,6 +66,16 @@ pub fn Setting.compose(self, edit scene: Sketch, body: Anatomy) {
     :forest => lowlands.forest(edit scene, body)
     :rains => lowlands.rains(edit scene, body)
     :first_flowers => lowlands.first_flowers(edit scene, body)
+    :falls => far_places.falls(edit scene)
+    :dunes => far_places.dunes(edit scene, body)
+    :rivals => far_places.rivals(edit scene, body)
+    :volcano => far_places.volcano(edit scene, body)
+    :shore => far_places.shore(edit scene)
+    :snow => far_places.snow(edit scene, body)
+    :night_lake => nights.lake(edit scene)
+    :comet => nights.comet(edit scene, body)
+    :bones => partings.burial(edit scene)
+    :cough => partings.cough(edit scene, sitting.place.point(host.mouth))
   }
 
   land.gatepost(edit scene, @tree)
