@@ -17,6 +17,6 @@ test "the round window shows a banded pebble among plain stones" {
 test "the wall starts bare, and is painted in ochre" {
   tab = open_world()
   expect count(colors_of(tab, "#wall"), :ochre) < 3
-  let_pass(tab, 20s)
+  let_pass(tab, 36s)
   expect count(colors_of(tab, "#wall"), :ochre) > 20
 }

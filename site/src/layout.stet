@@ -1,6 +1,7 @@
 // Where the parts of the picture are, in the page's pixels. The style sheet decides that, and the
 // page measures it for each frame.
-import shading { Camera2d, Vec2 }
+import shading { Camera2d, Vec2, vec2 }
+import ./art/sketch
 
 pub data Area { top_left: Vec2, size: Vec2 }
 
@@ -14,3 +15,15 @@ pub fn Layout.camera(self, origin: Vec2, scale: F32) -> Camera2d {
 }
 
 pub fn Layout.window_radius(self) -> F32 { @window.size.x / 2 }
+
+// How many pixels there are to one of the wall's units.
+pub fn Layout.wall_scale(self) -> F32 { @wall.size.y / sketch.height }
+
+// The place on the wall that's under a pixel, when `gaze` is in the middle of the picture.
+pub fn Layout.on_wall(self, pixel: Vec2, gaze: F32) -> Vec2 {
+  vec2(gaze, sketch.height / 2) + (pixel - @wall.center()) / @wall_scale()
+}
+
+pub fn Layout.wall_camera(self, gaze: F32) -> Camera2d {
+  Camera2d { top_left: @on_wall(Vec2.zero(), gaze), size: @screen / @wall_scale() }
+}

@@ -1,34 +1,20 @@
 // Everything that moves. None of it is on the GPU.
-import ./art/sketch { Sketch }
-import ./scenes/setting { Setting }
-import ./story/painter { Painter }
-import ./figures/long_necks
-import ./rules/mural { Mural }
-import ./story/gizzard { Gizzard }
+import ./story/staging
+import ./story/story { Story }
 
 const step_seconds: F32 = 1.0 / 60.0
 
-pub type World {
-  pub readonly mural: Mural,
-  pub readonly gizzard: Gizzard,
-  painter: Painter,
-  pub readonly time: F32 = 0,
-  unspent: F32 = 0,
-}
+pub type World { pub readonly story: Story, unspent: F32 = 0 }
 
-pub fn World.new(seed: Int) -> World {
-  mural = Mural(seed)
-  var scene = Sketch(seed, 0)
-  Setting.fern_plain.compose(edit scene, long_necks.diplodocus())
-  World { gizzard: Gizzard(seed, mural.pebble), mural, painter: Painter(scene.fit(0)) }
-}
+pub fn World.new(seed: Int) -> World { World { story: Story(seed) } }
+
+// The place along the wall that's in the middle of the picture.
+pub fn World.gaze(self) -> F32 { staging.focus(@story) }
 
 pub fn World.advance(edit self, seconds: F32) {
   @unspent += seconds
   while @unspent >= step_seconds {
-    @gizzard.step(step_seconds, 1, @mural.pebble)
-    @time += step_seconds
-    @painter.grind(edit @mural, step_seconds, @gizzard.contact, @time)
+    @story.step(step_seconds)
     @unspent -= step_seconds
   }
 }

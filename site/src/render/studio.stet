@@ -16,33 +16,34 @@ pub type Studio { noises: g.Texture, agate: Agate, paint: Paint }
 
 pub fn Studio.new(world: World) -> Studio {
   noises = grain.tile()
-  Studio { noises, agate: Agate(world.mural.pebble, noises), paint: Paint(noises) }
+  Studio { noises, agate: Agate(world.story.mural.pebble, noises), paint: Paint(noises) }
 }
 
 pub fn Studio.draw(edit self, canvas: HTMLCanvasElement, world: World, layout: Layout) {
-  @paint.follow(world.mural)
-  scale = layout.wall.size.y / 100
+  story = world.story
+  @paint.follow(story.mural)
   frame = g.Frame.new(canvas)
   (columns, rows) = (frame.width, frame.height)
+  camera = layout.wall_camera(world.gaze())
   frame.render_to_screen(room, (edit pass) => {
-    pass.camera = layout.camera(layout.wall.top_left, scale)
-    pass.fill(pixel => {
-      wall = plaster.color(pixel, @noises)
-      if pixel.position_2d().y < 100 { wall } else { room }
-    })
-
-    wall_rows = (F32(rows) * layout.wall.size.y / layout.screen.y).to_int_clamped(0, rows)
-    pass.set_scissor(0, 0, columns, wall_rows)
-    @paint.draw(edit pass, world.time, 1 / scale)
+    pass.camera = camera
+    pass.set_scissor(
+      0,
+      0,
+      columns,
+      (F32(rows) * layout.wall.size.y / layout.screen.y).to_int_clamped(0, rows),
+    )
+    pass.fill(pixel => plaster.color(pixel, @noises))
+    @paint.draw(edit pass, story.time, camera.size.y / F32(rows))
     pass.set_scissor(0, 0, columns, rows)
     pass.camera = layout.camera(layout.window.center(), layout.window_radius())
-    window.draw(edit pass, @noises, @agate, world.gizzard, world.mural.pebble)
-    pass.camera = layout.camera(layout.wall.top_left, scale)
+    window.draw(edit pass, @noises, @agate, story.gizzard, story.mural.pebble)
+    pass.camera = camera
     source = paint.Source {
-      window: layout.window.center() / scale,
-      radius: layout.window_radius() / scale,
+      window: layout.on_wall(layout.window.center(), world.gaze()),
+      radius: layout.window_radius() / layout.wall_scale(),
     }
 
-    paint.draw_specks(edit pass, world.mural, source, world.time)
+    paint.draw_specks(edit pass, story.mural, source, story.time)
   })
 }

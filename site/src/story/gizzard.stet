@@ -32,7 +32,10 @@ pub fn Gizzard.new(seed: Int, pebble: Pebble) -> Gizzard {
     stones.push(Stone { at: direction(angle) * 0.75, radius: chance.between(0.1, 0.22), angle })
   }
 
-  Gizzard { stones }
+  // The stones are given time to settle before anyone sees them.
+  var settled = Gizzard { stones }
+  for _ in 0..120 { settled.step(1.0 / 60.0, 0, pebble) }
+  settled
 }
 
 fn mean_radius(stone: Pebble) -> F32 {

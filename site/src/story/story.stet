@@ -1,0 +1,113 @@
+// The course of events, from one act to the next. staging.stet says how each act looks.
+import ../art/sketch { Sketch }
+import ../chance { Chance }
+import ../figures/species { Species }
+import ../rules/mural { Mural }
+import ../rules/strata { SceneId }
+import ../scenes/setting { Setting }
+import ./gizzard { Gizzard }
+import ./itinerary
+import ./painter { Painter }
+
+// What's round the pebble.
+pub type Surroundings = river | gizzard
+
+// `vigor` is how hard the stones are churned. Painting has no set time, and lasts until it's done.
+pub table Act | seconds: F32 | surroundings: Surroundings | vigor: F32 {
+  seasons     | 12           | :river                     | 0
+  parade      | 16           | :river                     | 0
+  approach    | 5            | :river                     | 0
+  stoop       | 2.5          | :river                     | 0
+  swallow     | 2.5          | :gizzard                   | 0.3
+  walk        | 6            | :gizzard                   | 0.3
+  painting    | 0            | :gizzard                   | 1
+  drying      | 4            | :gizzard                   | 0.3
+  parting     | 5            | :river                     | 0
+}
+
+// `hosts` has everyone who has taken the pebble, or is about to. `elapsed` counts from the start of
+// the act, and `moved` is the time when the surroundings last changed.
+pub type Story {
+  pub readonly seed: Int,
+  pub readonly mural: Mural,
+  pub readonly gizzard: Gizzard,
+  painter: Painter = Painter([]),
+  hosts: List<Species> = [:diplodocus],
+  pub readonly act: Act = :approach,
+  pub readonly elapsed: F32 = 0,
+  pub readonly last_act_seconds: F32 = 0,
+  pub readonly time: F32 = 0,
+  pub readonly moved: F32 = -1,
+}
+
+pub fn Story.new(seed: Int) -> Story {
+  mural = Mural(seed)
+  Story { seed, gizzard: Gizzard(seed, mural.pebble), mural }
+}
+
+pub fn Story.scene(self) -> SceneId { @mural.open_scene }
+
+pub fn Story.host_of(self, scene: SceneId) -> Species { @hosts[scene / strata.scenes_per_life] }
+
+pub fn Story.setting_of(self, scene: SceneId) -> Setting {
+  itinerary.setting_of(scene, @host_of(scene))
+}
+
+pub fn Story.passersby(self) -> List<Species> { itinerary.passersby(strata.band_of(@scene())) }
+
+// How much of the act has gone by, from 0 to 1.
+pub fn Story.progress(self) -> F32 {
+  if @elapsed < @act.seconds { @elapsed / @act.seconds } else { 1 }
+}
+
+// Sends an animal to the pebble, if it's one of those that are passing now.
+pub fn Story.choose(edit self, animal: Species) {
+  if @act != :parade or not @passersby().has(animal) { return }
+  @hosts.push(animal)
+  @begin(:approach)
+}
+
+// `shaking` multiplies the gizzard's own vigor.
+pub fn Story.step(edit self, seconds: F32, shaking: F32 = 1) {
+  @time += seconds
+  @elapsed += seconds
+  if @act.vigor > 0 { @gizzard.step(seconds, @act.vigor * shaking, @mural.pebble) }
+  @painter.grind(edit @mural, seconds * shaking, @gizzard.contact, @time)
+  if @elapsed >= @act.seconds and @painter.is_done() { @move_on() }
+}
+
+fn Story.move_on(edit self) {
+  match @act {
+    :seasons => if @scene() < strata.last_scene { @begin(:parade) }
+    :parade => {
+      var chance = Chance(@seed, stream: @scene())
+      @choose(@passersby()[chance.below(@passersby().size)])
+    }
+    :approach => @begin(:stoop)
+    :stoop => @begin(:swallow)
+    :swallow => @begin(:walk)
+    :walk => @begin_painting()
+    :painting => @begin(:drying)
+    :drying => {
+      @mural.finish_scene()
+      @begin(if @scene() % strata.scenes_per_life == 0 { :parting } else { :walk })
+    }
+    :parting => @begin(:seasons)
+  }
+}
+
+fn Story.begin_painting(edit self) {
+  var plan = Sketch(@seed, @scene())
+  @setting_of(@scene()).compose(edit plan, @host_of(@scene()).anatomy())
+  @painter = Painter(plan.fit(@scene()))
+  @begin(:painting)
+}
+
+fn Story.begin(edit self, act: Act) {
+  if act.surroundings != @act.surroundings {
+    @gizzard = Gizzard(@seed +% @mural.pebble.worn +% Int(act), @mural.pebble)
+    @moved = @time
+  }
+
+  (@act, @last_act_seconds, @elapsed) = (act, @elapsed, 0)
+}

@@ -1,0 +1,39 @@
+import ./staging
+
+pub fn play_until(edit story: Story, act: Act) {
+  for _ in 0..20_000 {
+    story.step(1.0 / 60.0)
+    if story.act == act { return }
+  }
+
+  panic("the story never got to that act")
+}
+
+test "the long neck's mouth comes right down to the pebble" {
+  var story = Story(1)
+  lying = staging.pebble(story) else panic("it starts in sight")
+  play_until(edit story, :swallow)
+  taken = staging.pebble(story) else panic("it's seen going down")
+  expect (taken.at - lying.at).length() < 2 and story.mural.strokes.is_empty()
+}
+
+test "the first life spends the ochre band, and nothing is worn while the pebble lies by the river" {
+  var story = Story(1)
+  play_until(edit story, :parting)
+  expect [0, 1, 2, 3].map(scene => story.setting_of(scene))
+    == [:fern_plain, :nesting_ground, :flood, :bones]
+  play_until(edit story, :painting)
+  expect story.mural.strokes.size == 3200
+  play_until(edit story, :drying)
+  expect story.mural.strokes_of(4)[0].pigment == :malachite
+}
+
+test "only an animal that's passing can be chosen, and only once" {
+  var story = Story(1)
+  story.choose(:diplodocus)
+  play_until(edit story, :parade)
+  story.choose(:triceratops)
+  story.choose(:stegosaurus)
+  story.choose(:allosaurus)
+  expect story.hosts == [:diplodocus, :stegosaurus]
+}
