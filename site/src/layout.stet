@@ -27,3 +27,5 @@ pub fn Layout.on_wall(self, pixel: Vec2, gaze: F32) -> Vec2 {
 pub fn Layout.wall_camera(self, gaze: F32) -> Camera2d {
   Camera2d { top_left: @on_wall(Vec2.zero(), gaze), size: @screen / @wall_scale() }
 }
+
+pub fn Layout.whole(self) -> Area { Area { top_left: Vec2.zero(), size: @screen } }

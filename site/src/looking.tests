@@ -36,6 +36,17 @@ pub fn colors_of(tab: BrowserTab, selector: Str) -> List<TestColor> {
   colors_in(tab, box.x, box.y, box.width, box.height)
 }
 
+// These two take places within the scene that's in the middle of the picture.
+pub fn wall_color(tab: BrowserTab, x: F64, y: F64) -> TestColor {
+  tab.color_at(css("canvas"), 80 + x * 4, y * 4)
+}
+
+pub fn wall_colors(tab: BrowserTab, x: F64, y: F64, width: F64, height: F64) -> List<TestColor> {
+  colors_in(tab, 80 + x * 4, y * 4, width * 4, height * 4)
+}
+
+pub fn brightness(color: TestColor) -> Int { (Int(color.r) + color.g + color.b) / 3 }
+
 pub type Hue = plaster | gray | ochre | red | green | blue | violet
 
 pub fn hue(color: TestColor) -> Hue {

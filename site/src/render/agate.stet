@@ -32,7 +32,7 @@ pub fn Agate.new(stone: Pebble, noises: g.Texture) -> Agate {
 }
 
 fn ring_color(pigment: Pigment, depth: F32) -> Rgb {
-  srgb(pigment.full).mix(srgb(pigment.thick), 0.25 + 0.25 * sin(depth * tau / 320 + 1))
+  srgb(pigment.full).mix(srgb(pigment.thick), 0.18 + 0.18 * sin(depth * tau / 320 + 1))
 }
 
 data Corner { radius: F32, jag: F32 }
@@ -68,6 +68,8 @@ pub fn Agate.draw(self, edit pass: g.RenderPass, stone: Pebble, seen: Sighting) 
   outline = corners(stone, seen.left)
   total = F32(stone.grains.size)
   roughness = F32(seen.left) / total
+  skin = (floor(F32(seen.left) / grains_per_texel - 0.05) + 0.5) * grains_per_texel
+  rind = min(roughness * 10, 0.2)
   reach = F32(pebble.radius(1000, seen.left)) * seen.scale * 1.1
   (angle, scale, opacity) = (seen.angle, seen.scale, seen.opacity)
   pass.draw_quads(
@@ -82,10 +84,13 @@ pub fn Agate.draw(self, edit pass: g.RenderPass, stone: Pebble, seen: Sighting) 
       waver = grain.at(pixel, @noises, place / 5e6).cloudy * (1 - outward) * 3e6
       pits = grain.at(pixel, @noises, place / 9e5).cloudy * roughness
 
-      distance = place.length() + waver
-      ring = pixel.sample(@rings, vec2(grains_under(distance, rim.jag) / total, 0.5)).rgb()
+      // The layer that's being worn wraps over the edge as a rind, so that it can be seen from
+      // afar.
+      distance = (place.length() + waver) * (1 + rind)
+      depth = min(grains_under(distance, rim.jag), skin)
+      ring = pixel.sample(@rings, vec2(depth / total, 0.5)).rgb()
       core = core_color.mix(core_rings, smoothstep(0.3, 1, sin(distance / 2.9e5)) * 0.8)
-      color = core.mix(ring, smoothstep(0.98, 1.02, distance / pebble.core_radius))
+      color = core.mix(ring, smoothstep(1, 1.03, distance / pebble.core_radius))
 
       // A rough stone has flat facets, and a worn one is domed.
       facing = direction(mix(turn, floor(turn) + 0.5, roughness) * tau / corner_count + angle)
@@ -120,5 +125,5 @@ pub fn lit(color: Rgb, slope: Vec2, polish: F32) -> Rgb {
   normal = Vec3.of(slope, sqrt(max(1 - slope.length_squared(), 0.02))).normalize_or_zero()
   light = saturate(normal.dot(vec3(-0.42, -0.55, 0.72)))
   gleam = saturate(normal.dot(vec3(-0.22, -0.3, 0.928))).powi(160)
-  color * (0.36 + light * 0.9) + white * (gleam * polish * polish * 0.9)
+  color * (0.45 + light * 0.9) + white * (gleam * polish * polish * 0.9)
 }

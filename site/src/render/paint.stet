@@ -72,7 +72,7 @@ pub fn Paint.draw(self, edit pass: g.RenderPass, time: F32, pixel_size: F32) {
         spot = bristles.corner(daub.mark, vertex, 0.3 + pixel_size)
         (camera.project(spot.at + vec2(daub.left, 0)), spot)
       },
-      (pixel, spot, index) => (try daubs.items().get(index)).color(@noises, spot, time, pixel_size),
+      (_, spot, index) => (try daubs.items().get(index)).color(@noises, spot, time, pixel_size),
     )
   }
 }
@@ -132,8 +132,8 @@ pub fn draw_specks(edit pass: g.RenderPass, mural: Mural, source: Source, time: 
     progress = (time - stroke.knock.time) / flight_seconds
     Speck {
       head: flight(stroke, source, progress),
-      tail: flight(stroke, source, progress - 0.022),
-      radius: min(0.35 + stroke.mark.radius(0.5) * 0.08, 0.8),
+      tail: flight(stroke, source, progress - 0.045),
+      radius: min(0.4 + stroke.mark.radius(0.5) * 0.1, 1.1),
       mineral: minerals[Int(stroke.pigment)],
     }
   })
@@ -143,9 +143,10 @@ pub fn draw_specks(edit pass: g.RenderPass, mural: Mural, source: Source, time: 
     :alpha,
     speck => Quad.stroke(speck.tail, speck.head, speck.radius),
     (pixel, speck) => {
-      outward = ((pixel.uv * 2 - 1) / vec2(1, mix(0.3, 1.1, pixel.uv.x))).length()
-      speck.mineral.at(0.2 + outward * 0.55)
-        .with_alpha(smoothstep(1, 0.7, outward) * saturate(pixel.uv.x * 2))
+      outward = (pixel.position_2d() - speck.head).length() / speck.radius
+      trail = smoothstep(0.3, 0, (pixel.uv.y - 0.5).abs()) * pixel.uv.x * (1 - pixel.uv.x) * 2.5
+      covers = max(smoothstep(1, 0.75, outward), trail)
+      speck.mineral.at(0.3 + min(outward, 1) * 0.4).with_alpha(covers)
     },
   )
 }

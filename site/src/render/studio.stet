@@ -1,49 +1,106 @@
 // Draws the world. A Studio holds only what's on the GPU, and a new one can be made at any time.
 import browser
 import graphics as g
-import shading { srgb }
-import ../layout { Layout }
+import shading { Vec2, srgb, transparent, vec2 }
+import ../layout { Area, Layout }
+import ../story/staging
+import ../story/story { Story }
 import ../world { World }
-import ./agate { Agate }
+import ./agate { Agate, Sighting }
 import ./grain
 import ./paint { Paint }
-import ./plaster
+import ./plaster { Daylight }
+import ./shadows { Shadows }
 import ./window
 
 const room = srgb(0x1d1714)
 
-pub type Studio { noises: g.Texture, agate: Agate, paint: Paint }
+// The pebble is shown far larger than life on the wall, or it would be lost under a foot.
+const pebble_scale: F32 = 1.3e-7
+
+pub type Studio { noises: g.Texture, agate: Agate, paint: Paint, shadows: Shadows }
 
 pub fn Studio.new(world: World) -> Studio {
   noises = grain.tile()
-  Studio { noises, agate: Agate(world.story.mural.pebble, noises), paint: Paint(noises) }
+  Studio {
+    noises,
+    agate: Agate(world.story.mural.pebble, noises),
+    paint: Paint(noises),
+    shadows: Shadows(world.story),
+  }
 }
 
 pub fn Studio.draw(edit self, canvas: HTMLCanvasElement, world: World, layout: Layout) {
-  story = world.story
-  @paint.follow(story.mural)
-  frame = g.Frame.new(canvas)
-  (columns, rows) = (frame.width, frame.height)
-  camera = layout.wall_camera(world.gaze())
-  frame.render_to_screen(room, (edit pass) => {
-    pass.camera = camera
-    pass.set_scissor(
-      0,
-      0,
-      columns,
-      (F32(rows) * layout.wall.size.y / layout.screen.y).to_int_clamped(0, rows),
-    )
-    pass.fill(pixel => plaster.color(pixel, @noises))
-    @paint.draw(edit pass, story.time, camera.size.y / F32(rows))
-    pass.set_scissor(0, 0, columns, rows)
-    pass.camera = layout.camera(layout.window.center(), layout.window_radius())
-    window.draw(edit pass, @noises, @agate, story.gizzard, story.mural.pebble)
-    pass.camera = camera
-    source = paint.Source {
-      window: layout.on_wall(layout.window.center(), world.gaze()),
-      radius: layout.window_radius() / layout.wall_scale(),
-    }
+  @paint.follow(world.story.mural)
+  @shadows.follow(world.story)
 
-    paint.draw_specks(edit pass, story.mural, source, story.time)
+  var frame = g.Frame.new(canvas)
+  pixels = vec2(F32(frame.width), F32(frame.height))
+  camera = layout.wall_camera(world.gaze())
+  shade = frame.render_to_texture(
+    frame.width,
+    frame.height,
+    transparent,
+    format: :r8,
+    (edit pass) => {
+      pass.camera = camera
+      @shadows.draw(edit pass, world.story)
+    },
+  )
+
+  frame.render_to_screen(room, (edit pass) => {
+    clip(edit pass, layout.wall, layout, pixels)
+    pass.camera = camera
+    @draw_wall(edit pass, world.story, shade, camera.size.y / pixels.y)
+    clip(edit pass, layout.whole(), layout, pixels)
+    @draw_window(edit pass, world, layout)
   })
+}
+
+// Confines the drawing to an area. The canvas has `pixels`, which needn't match the page's.
+fn clip(edit pass: g.RenderPass, area: Area, layout: Layout, pixels: Vec2) {
+  (left, top) = nearest_pixel(area.top_left / layout.screen, pixels)
+  (right, bottom) = nearest_pixel((area.top_left + area.size) / layout.screen, pixels)
+  pass.set_scissor(left, top, right - left, bottom - top)
+}
+
+fn nearest_pixel(uv: Vec2, pixels: Vec2) -> (Int, Int) {
+  at = uv.map(shading.saturate) * pixels + 0.5
+  (at.x.to_int_clamped(), at.y.to_int_clamped())
+}
+
+fn Studio.draw_wall(
+  self,
+  edit pass: g.RenderPass,
+  story: Story,
+  shade: g.Texture,
+  pixel_size: F32,
+) {
+  day = Daylight(story)
+  pass.fill(pixel => plaster.color(pixel, @noises, shade, day))
+  @paint.draw(edit pass, story.time, pixel_size)
+  if staging.pebble(story) is some(seen) {
+    (stone, scale) = (story.mural.pebble, pebble_scale)
+    @agate.draw(edit pass, stone, Sighting {
+      at: seen.at,
+      angle: seen.angle,
+      scale,
+      left: stone.left(),
+      opacity: seen.opacity,
+    })
+  }
+}
+
+fn Studio.draw_window(self, edit pass: g.RenderPass, world: World, layout: Layout) {
+  pass.camera = layout.camera(layout.window.center(), layout.window_radius())
+  window.draw_stones(edit pass, @noises, @agate, world.story)
+  window.draw_rim(edit pass)
+
+  pass.camera = layout.wall_camera(world.gaze())
+  source = paint.Source {
+    window: layout.on_wall(layout.window.center(), world.gaze()),
+    radius: layout.window_radius() / layout.wall_scale(),
+  }
+
+  paint.draw_specks(edit pass, world.story.mural, source, world.story.time)
 }

@@ -2,8 +2,9 @@
 import gpu
 import graphics as g
 import shading { Quad, Rgb, Rgba, Vec2, black, direction, fract, sin, smoothstep, srgb, vec2 }
-import ../rules/pebble { Pebble }
-import ../story/gizzard { Gizzard, Stone }
+import ../story/gizzard { Stone }
+import ../story/season { Season }
+import ../story/story { Story }
 import ./agate { Agate, Sighting }
 import ./grain
 
@@ -12,40 +13,74 @@ const muscle = srgb(0x70302c)
 const dark_stone = srgb(0x4c4744)
 const pale_stone = srgb(0xa39888)
 const brass = srgb(0xc9a25e)
+const deep_water = srgb(0x123c48)
+const shallows = srgb(0x6cb0a8)
+const frost = srgb(0xdcecf8)
 
-pub fn draw(
-  edit pass: g.RenderPass,
-  noises: g.Texture,
-  banded: Agate,
-  stones: Gizzard,
-  stone: Pebble,
-) {
-  disc = gpu.Buffer.of([Vec2.zero()])
-  churn = stones.churn
-  pass.draw_quads(
-    disc,
-    :alpha,
-    at => Quad.square(at, 1),
-    (pixel, _) => {
-      lining(pixel, noises, churn).with_alpha(smoothstep(1, 0.98, pixel.position_2d().length()))
-    },
-  )
+pub fn draw_stones(edit pass: g.RenderPass, noises: g.Texture, banded: Agate, story: Story) {
+  (churn, time, surroundings) = (story.gizzard.churn, story.time, story.act.surroundings)
+  glaze(edit pass, pixel => {
+    (flesh, water) = (lining(pixel, noises, churn), river(pixel, noises, time))
+    (if surroundings == :river { water } else { flesh }).opaque()
+  })
 
   pass.draw_quads(
-    gpu.Buffer.of(stones.companions()),
+    gpu.Buffer.of(story.gizzard.companions()),
     :alpha,
     companion => Quad.square(companion.at, companion.radius * 1.3),
     (pixel, companion) => plain_stone(pixel, noises, companion),
   )
-  tumbling = stones.pebble()
-  banded.draw(edit pass, stone, Sighting {
+  (stone, tumbling) = (story.mural.pebble, story.gizzard.pebble())
+  seen = Sighting {
     at: tumbling.at,
     angle: tumbling.angle,
     scale: gizzard.magnification,
     left: stone.left(),
-  })
+  }
 
-  pass.draw_quads(disc, :alpha, at => Quad.square(at, 1.25), (pixel, _) => rim(pixel.position_2d()))
+  banded.draw(edit pass, stone, seen)
+
+  // The glass frosts over in winter, and goes dark for a moment when the pebble changes hands.
+  (winter, dark) = (Season.winter.strength(story), smoothstep(1, 0, time - story.moved))
+  glaze(edit pass, pixel => {
+    crystals = grain.at(pixel, noises, pixel.position_2d() * 9).cloudy
+    ice = smoothstep(0.5, 1, pixel.position_2d().length() + crystals * 0.7) * winter
+    black.mix(frost, winter).with_alpha(max(dark, ice))
+  })
+}
+
+// Colors the whole of the glass.
+inline fn glaze(edit pass: g.RenderPass, color: pure fn(g.Fragment) -> Rgba) {
+  pass.draw_quads(
+    gpu.Buffer.of([Vec2.zero()]),
+    :alpha,
+    at => Quad.square(at, 1),
+    (pixel, _) => {
+      tint = color(pixel)
+      tint.rgb().with_alpha(tint.a * smoothstep(1, 0.98, pixel.position_2d().length()))
+    },
+  )
+}
+
+pub fn draw_rim(edit pass: g.RenderPass) {
+  middle = gpu.Buffer.of([Vec2.zero()])
+  pass.draw_quads(
+    middle,
+    :alpha,
+    at => Quad.square(at, 1.25),
+    (pixel, _) => rim(pixel.position_2d()),
+  )
+}
+
+// Shallow water, with a net of sunlight moving in it.
+fn river(pixel: g.Fragment, noises: g.Texture, time: F32) -> Rgb {
+  at = pixel.position_2d()
+  ripples = grain.at(pixel, noises, at * vec2(2.5, 5) - vec2(time * 0.7, 0)).smooth
+    + grain.at(pixel, noises, at * vec2(3, 6) + vec2(0, time * 0.4)).other
+  deep_water.mix(
+    shallows,
+    smoothstep(0.8, -1.2, at.y) * (0.7 + smoothstep(0.12, 0, ripples.abs()) * 0.7),
+  )
 }
 
 // The folds of the gizzard's wall, which twist as it squeezes.

@@ -28,6 +28,6 @@ fn Painter.effort_for(self, mark: Mark) -> F32 {
   if @done < first_broad_strokes {
     0.08
   } else {
-    min(0.014 + mark.length() * mark.radius(0.5) * 2e-4, 0.04)
+    min(0.017 + mark.length() * mark.radius(0.5) * 2e-4, 0.04)
   }
 }
