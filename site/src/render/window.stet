@@ -10,6 +10,7 @@ import ./grain
 
 const hollow = srgb(0x1c0b0c)
 const muscle = srgb(0x70302c)
+const palm = srgb(0xf0b090)
 const dark_stone = srgb(0x4c4744)
 const pale_stone = srgb(0xa39888)
 const brass = srgb(0xc9a25e)
@@ -18,9 +19,10 @@ const shallows = srgb(0x6cb0a8)
 const frost = srgb(0xdcecf8)
 
 pub fn draw_stones(edit pass: g.RenderPass, noises: g.Texture, banded: Agate, story: Story) {
-  (churn, time, surroundings) = (story.gizzard.churn, story.time, story.act.surroundings)
+  (churn, time, surroundings) = (story.gizzard.churn, story.time, story.surroundings())
+  walls = if surroundings == :hands { palm } else { muscle }
   glaze(edit pass, pixel => {
-    (flesh, water) = (lining(pixel, noises, churn), river(pixel, noises, time))
+    (flesh, water) = (lining(pixel, noises, churn, walls), river(pixel, noises, time))
     (if surroundings == :river { water } else { flesh }).opaque()
   })
 
@@ -83,13 +85,13 @@ fn river(pixel: g.Fragment, noises: g.Texture, time: F32) -> Rgb {
   )
 }
 
-// The folds of the gizzard's wall, which twist as it squeezes.
-fn lining(pixel: g.Fragment, noises: g.Texture, churn: F32) -> Rgb {
+// The folds of the gizzard's wall, or the child's fingers, which twist as they squeeze.
+fn lining(pixel: g.Fragment, noises: g.Texture, churn: F32, walls: Rgb) -> Rgb {
   at = pixel.position_2d()
   wrinkles = grain.at(pixel, noises, at.rotate(direction(churn * -0.5)) * 3).cloudy
   around = at.y.atan2(at.x + 1e-6) - churn * 0.5 + at.length() * sin(churn * 2.6) * 0.25
   folds = sin(around * 11 + wrinkles * 4).abs()
-  hollow.mix(muscle, smoothstep(0.1, 1.1, at.length()) * (0.3 + folds * 0.7))
+  hollow.mix(walls, smoothstep(0.1, 1.1, at.length()) * (0.3 + folds * 0.7))
 }
 
 fn plain_stone(pixel: g.Fragment, noises: g.Texture, stone: Stone) -> Rgba {

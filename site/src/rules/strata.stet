@@ -50,7 +50,7 @@ pub fn layers(scene: SceneId) -> List<Layer> {
   if band != :heart { return [layer(band.main, 600)] + veins }
 
   // The rings crowd together near the middle, so the last scene has the most colors.
-  [layer(band.main, 70), layer(:ochre, 200), layer(:malachite, 330)] + veins
+  [layer(band.main, 40), layer(:ochre, 110), layer(:malachite, 450)] + veins
 }
 
 fn layer(pigment: Pigment, grains: Size) -> Layer { Layer { pigment, grains } }

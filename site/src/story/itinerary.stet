@@ -3,8 +3,9 @@ import ../figures/species { Species }
 import ../rules/strata { Band, SceneId }
 import ../scenes/setting { Setting }
 
+// There's no choice at the start or at the end, which belong to the long neck and the child.
 pub table passersby(band: Band) -> List<Species> {
-  :ochre  => [:diplodocus]
+  :ochre  => []
   :green  => [:allosaurus, :brachiosaurus, :stegosaurus]
   :red    => [:amargasaurus, :spinosaurus, :iguanodon]
   :blue   => [:styracosaurus, :parasaurolophus, :gallimimus]

@@ -1,16 +1,18 @@
 // The course of events, from one act to the next. staging.stet says how each act looks.
 import ../art/sketch { Sketch }
 import ../chance { Chance }
+import ../figures/host { Host }
 import ../figures/species { Species }
 import ../rules/mural { Mural }
 import ../rules/strata { SceneId }
 import ../scenes/setting { Setting }
+import ../scenes/today
 import ./gizzard { Gizzard }
 import ./itinerary
 import ./painter { Painter }
 
 // What's round the pebble.
-pub type Surroundings = river | gizzard
+pub type Surroundings = river | gizzard | hands
 
 // `vigor` is how hard the stones are churned. Painting has no set time, and lasts until it's done.
 pub table Act | seconds: F32 | surroundings: Surroundings | vigor: F32 {
@@ -18,15 +20,17 @@ pub table Act | seconds: F32 | surroundings: Surroundings | vigor: F32 {
   parade      | 16           | :river                     | 0
   approach    | 5            | :river                     | 0
   stoop       | 2.5          | :river                     | 0
-  swallow     | 2.5          | :gizzard                   | 0.3
+  rise        | 2.5          | :gizzard                   | 0.3
   walk        | 6            | :gizzard                   | 0.3
   painting    | 0            | :gizzard                   | 1
   drying      | 4            | :gizzard                   | 0.3
   parting     | 5            | :river                     | 0
+  pocketing   | 9            | :gizzard                   | 0.3
+  ended       | 0            | :gizzard                   | 0
 }
 
-// `hosts` has everyone who has taken the pebble, or is about to. `elapsed` counts from the start of
-// the act, and `moved` is the time when the surroundings last changed.
+// `hosts` has each animal that has taken the pebble, or is about to. `elapsed` counts from the
+// start of the act, and `moved` is the time when the surroundings last changed.
 pub type Story {
   pub readonly seed: Int,
   pub readonly mural: Mural,
@@ -45,12 +49,24 @@ pub fn Story.new(seed: Int) -> Story {
   Story { seed, gizzard: Gizzard(seed, mural.pebble), mural }
 }
 
-pub fn Story.scene(self) -> SceneId { @mural.open_scene }
+pub fn Story.scene(self) -> SceneId { min(@mural.open_scene, strata.last_scene) }
 
-pub fn Story.host_of(self, scene: SceneId) -> Species { @hosts[scene / strata.scenes_per_life] }
+pub fn Story.is_new_life(self) -> Bool { @scene() % strata.scenes_per_life == 0 }
 
-pub fn Story.setting_of(self, scene: SceneId) -> Setting {
-  itinerary.setting_of(scene, @host_of(scene))
+pub fn Story.host_of(self, scene: SceneId) -> Host {
+  if scene == strata.last_scene { :child } else { :animal(@hosts[scene / strata.scenes_per_life]) }
+}
+
+// This is none for the child's scene.
+pub fn Story.setting_of(self, scene: SceneId) -> Setting? {
+  :animal(kind) = @host_of(scene) else return none
+  itinerary.setting_of(scene, kind)
+}
+
+// The child has no gizzard, but she rattles the pebble in her hands with her other finds.
+pub fn Story.surroundings(self) -> Surroundings {
+  is_with_child = @scene() == strata.last_scene and @act.surroundings == :gizzard
+  if is_with_child { :hands } else { @act.surroundings }
 }
 
 pub fn Story.passersby(self) -> List<Species> { itinerary.passersby(strata.band_of(@scene())) }
@@ -78,27 +94,34 @@ pub fn Story.step(edit self, seconds: F32, shaking: F32 = 1) {
 
 fn Story.move_on(edit self) {
   match @act {
-    :seasons => if @scene() < strata.last_scene { @begin(:parade) }
+    :seasons => if @scene() < strata.last_scene { @begin(:parade) } else { @begin(:approach) }
     :parade => {
       var chance = Chance(@seed, stream: @scene())
       @choose(@passersby()[chance.below(@passersby().size)])
     }
     :approach => @begin(:stoop)
-    :stoop => @begin(:swallow)
-    :swallow => @begin(:walk)
+    :stoop => @begin(:rise)
+    :rise => @begin(:walk)
     :walk => @begin_painting()
     :painting => @begin(:drying)
     :drying => {
+      was_last = @scene() == strata.last_scene
       @mural.finish_scene()
-      @begin(if @scene() % strata.scenes_per_life == 0 { :parting } else { :walk })
+      @begin(if was_last { :pocketing } else if @is_new_life() { :parting } else { :walk })
     }
     :parting => @begin(:seasons)
+    :pocketing => @begin(:ended)
+    :ended => return
   }
 }
 
 fn Story.begin_painting(edit self) {
   var plan = Sketch(@seed, @scene())
-  @setting_of(@scene()).compose(edit plan, @host_of(@scene()).anatomy())
+  match @host_of(@scene()) {
+    :animal(kind) => itinerary.setting_of(@scene(), kind).compose(edit plan, kind.anatomy())
+    :child => today.compose(edit plan, @hosts)
+  }
+
   @painter = Painter(plan.fit(@scene()))
   @begin(:painting)
 }

@@ -12,7 +12,7 @@ pub fn play_until(edit story: Story, act: Act) {
 test "the long neck's mouth comes right down to the pebble" {
   var story = Story(1)
   lying = staging.pebble(story) else panic("it starts in sight")
-  play_until(edit story, :swallow)
+  play_until(edit story, :rise)
   taken = staging.pebble(story) else panic("it's seen going down")
   expect (taken.at - lying.at).length() < 2 and story.mural.strokes.is_empty()
 }
@@ -36,4 +36,20 @@ test "only an animal that's passing can be chosen, and only once" {
   story.choose(:stegosaurus)
   story.choose(:allosaurus)
   expect story.hosts == [:diplodocus, :stegosaurus]
+}
+
+test "whoever is chosen, every scene gets its own layers, and the child pockets the bare core" {
+  set_time_limit(2m)
+  choice = each(0..3)
+  var story = Story(choice)
+  for _ in 0..4 {
+    play_until(edit story, :parade)
+    story.choose(story.passersby()[choice])
+  }
+
+  play_until(edit story, :ended)
+  expect story.mural.pebble.left() == 0 and story.host_of(story.scene()) == :child
+  expect [0, 4, 8, 12, 16].map(scene => story.mural.strokes_of(scene)[0].pigment)
+    == [:ochre, :malachite, :hematite, :azurite, :purpurite]
+  for scene in 0..=strata.last_scene { expect story.mural.strokes_of(scene).size == 800 }
 }
