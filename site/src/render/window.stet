@@ -1,6 +1,7 @@
 // Draws the round window, in units of its radius.
 import gpu
 import graphics as g
+import math { pi }
 import shading { Quad, Rgb, Rgba, Vec2, black, direction, fract, sin, smoothstep, srgb, vec2 }
 import ../story/gizzard { Stone }
 import ../story/season { Season }
@@ -10,7 +11,7 @@ import ./grain
 
 const hollow = srgb(0x1c0b0c)
 const muscle = srgb(0x70302c)
-const palm = srgb(0xf0b090)
+const wool = srgb(0x4670b0)
 const dark_stone = srgb(0x4c4744)
 const pale_stone = srgb(0xa39888)
 const brass = srgb(0xc9a25e)
@@ -20,10 +21,13 @@ const frost = srgb(0xdcecf8)
 
 pub fn draw_stones(edit pass: g.RenderPass, noises: g.Texture, banded: Agate, story: Story) {
   (churn, time, surroundings) = (story.gizzard.churn, story.time, story.surroundings())
-  walls = if surroundings == :hands { palm } else { muscle }
   glaze(edit pass, pixel => {
-    (flesh, water) = (lining(pixel, noises, churn, walls), river(pixel, noises, time))
-    (if surroundings == :river { water } else { flesh }).opaque()
+    (flesh, water) = (lining(pixel, noises, churn), river(pixel, noises, time))
+    match surroundings {
+      :river => water.opaque()
+      :gizzard => flesh.opaque()
+      :mittens => knitting(pixel.position_2d().rotate(direction(sin(churn * 2.6) * 0.2))).opaque()
+    }
   })
 
   pass.draw_quads(
@@ -74,6 +78,12 @@ pub fn draw_rim(edit pass: g.RenderPass) {
   )
 }
 
+fn knitting(at: Vec2) -> Rgb {
+  across = (fract(at.x * 4) - 0.5).abs() * 2
+  stitch = sin(across * pi) * sin((at.y * 6 + across) * pi).abs()
+  wool * (0.2 + stitch * 0.8) * (1 - at.length_squared() * 0.4)
+}
+
 // Shallow water, with a net of sunlight moving in it.
 fn river(pixel: g.Fragment, noises: g.Texture, time: F32) -> Rgb {
   at = pixel.position_2d()
@@ -85,13 +95,13 @@ fn river(pixel: g.Fragment, noises: g.Texture, time: F32) -> Rgb {
   )
 }
 
-// The folds of the gizzard's wall, or the child's fingers, which twist as they squeeze.
-fn lining(pixel: g.Fragment, noises: g.Texture, churn: F32, walls: Rgb) -> Rgb {
+// The folds of the gizzard's wall, which twist as it squeezes.
+fn lining(pixel: g.Fragment, noises: g.Texture, churn: F32) -> Rgb {
   at = pixel.position_2d()
   wrinkles = grain.at(pixel, noises, at.rotate(direction(churn * -0.5)) * 3).cloudy
   around = at.y.atan2(at.x + 1e-6) - churn * 0.5 + at.length() * sin(churn * 2.6) * 0.25
   folds = sin(around * 11 + wrinkles * 4).abs()
-  hollow.mix(walls, smoothstep(0.1, 1.1, at.length()) * (0.3 + folds * 0.7))
+  hollow.mix(muscle, smoothstep(0.1, 1.1, at.length()) * (0.3 + folds * 0.7))
 }
 
 fn plain_stone(pixel: g.Fragment, noises: g.Texture, stone: Stone) -> Rgba {

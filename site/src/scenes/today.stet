@@ -19,23 +19,24 @@ pub const stance = Pose { lift: 1 }
 pub fn compose(edit scene: Sketch, carriers: [Species]) {
   child.paint(edit scene, stance, place)
   for k, kind in carriers {
-    remember(edit scene, kind, vec2(38 + F32(k) * 21, 42 - F32(k) * 3 - F32(k % 2) * 14))
+    remember(edit scene, kind, vec2(44 + F32(k) * 17, 49 - F32(k) * 3.4 - F32(k % 2) * 14))
   }
 
   land.slope(edit scene, :leaf, land.skyline(edit scene, 62, 14, 11), 40, 0.36, -6)
   land.slope(edit scene, :earth, land.skyline(edit scene, 83, 4, 7), 44, 0.3, -2)
   land.footing(edit scene, place.at, 14)
-  trees = Planting { plant: :broadleaf, count: 9, level: 66, height: 15, tone: 0.62, nearness: -5 }
+  trees = Planting { plant: :broadleaf, count: 12, level: 66, height: 15, tone: 0.62, nearness: -5 }
   land.grow(edit scene, trees)
-  land.grow(edit scene, Planting { ..trees, plant: :fern, level: 104, tone: 0.8, nearness: 3 })
-  land.gatepost(edit scene, :broadleaf)
+  land.grow(edit scene, Planting { ..trees, plant: :fern, level: 106, tone: 0.8, nearness: 3 })
   water.calm(edit scene, 66, 0.7, -3)
-  sky.wash(edit scene, :air, 0.62, 0.2)
+  sky.wash(edit scene, :air, 0.5, 0.2)
+  sky.sun(edit scene, vec2(146, 17), 7)
   sparkle(edit scene, place.point(Host.child.hold(stance, 0)))
 }
 
 fn remember(edit scene: Sketch, kind: Species, at: Vec2) {
-  (cloud, style) = (Placement { at, scale: 0.3, angle: -0.1 }, Style { tone: 0, nearness: -7 })
+  sky.cloud(edit scene, at + vec2(-1, 3), 11)
+  (cloud, style) = (Placement { at, scale: 0.26, angle: -0.1 }, Style { tone: 0, nearness: -7 })
   for mark in Figure(kind.anatomy(), Pose {}).silhouette() {
     if mark.length() + mark.radii.x < 3.6 { continue }
     scene.add(:leaf, cloud.mark(Mark { ..mark, radii: mark.radii + 0.3, style }))

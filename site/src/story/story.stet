@@ -12,7 +12,7 @@ import ./itinerary
 import ./painter { Painter }
 
 // What's round the pebble.
-pub type Surroundings = river | gizzard | hands
+pub type Surroundings = river | gizzard | mittens
 
 // `vigor` is how hard the stones are churned. Painting has no set time, and lasts until it's done.
 pub table Act | seconds: F32 | surroundings: Surroundings | vigor: F32 {
@@ -63,10 +63,10 @@ pub fn Story.setting_of(self, scene: SceneId) -> Setting? {
   itinerary.setting_of(scene, kind)
 }
 
-// The child has no gizzard, but she rattles the pebble in her hands with her other finds.
+// The child has no gizzard, but she rattles the pebble in her mittens with her other finds.
 pub fn Story.surroundings(self) -> Surroundings {
   is_with_child = @scene() == strata.last_scene and @act.surroundings == :gizzard
-  if is_with_child { :hands } else { @act.surroundings }
+  if is_with_child { :mittens } else { @act.surroundings }
 }
 
 pub fn Story.passersby(self) -> List<Species> { itinerary.passersby(strata.band_of(@scene())) }
