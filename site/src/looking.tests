@@ -1,5 +1,5 @@
 // Helpers for the tests that look at the picture.
-import test_tabs { BrowserTab, TestColor, css, open_blank_tab, wait }
+import test_tabs { BrowserTab, TestColor, becomes_true, css, open_blank_tab, wait }
 
 // At this size the wall is 400 pixels high, so there are four pixels to each of its units.
 pub fn open_world() -> BrowserTab {
@@ -18,6 +18,19 @@ pub fn let_pass(tab: BrowserTab, time: Duration) {
   wait(time - 1s)
   tab.set_gpu_drawing(true)
   wait(1s)
+}
+
+pub fn title(tab: BrowserTab) -> Text { tab.texts(css("h2")).join("") }
+
+pub fn detail(tab: BrowserTab) -> Text { tab.texts(css("#caption p")).join("") }
+
+// Hurries on until the caption has this title.
+pub fn skip_to(tab: BrowserTab, wanted: Str) {
+  tab.set_gpu_drawing(false)
+  tab.click("Hurry")
+  expect becomes_true(5m, () => title(tab) == wanted)
+  tab.click("Hurry")
+  let_pass(tab, 1s)
 }
 
 // A hundred colors, from a grid over a rectangle of the picture.

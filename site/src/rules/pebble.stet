@@ -11,6 +11,8 @@ pub const jag_divisor = 30_000
 
 // How far a corner sticks out.
 pub type Jag = Int where 0 <= it <= 1000
+pub const mean_jag: Jag = 550
+
 pub type GrainCount = Int where 0 <= it <= 1_000_000
 
 const typical_jags: List<Jag> = [

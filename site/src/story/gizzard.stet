@@ -39,7 +39,7 @@ pub fn Gizzard.new(seed: Int, pebble: Pebble) -> Gizzard {
 }
 
 fn mean_radius(stone: Pebble) -> F32 {
-  F32(pebble.radius(500, stone.left())) * magnification * 0.94
+  F32(pebble.radius(pebble.mean_jag, stone.left())) * magnification * 0.94
 }
 
 pub fn Gizzard.pebble(self) -> Stone { @stones[0] }

@@ -1,0 +1,70 @@
+// The parts of the page that lie over the canvas.
+import icons { Icon }
+import ./caption { Caption }
+import ./session { Order }
+
+pub view Wall() {
+  <div
+    id="wall"
+    class.choosing={not session.choices.is_empty()}
+    on.pointerup={session.tap(event)}
+  ></div>
+}
+
+pub view RoundWindow() {
+  <button
+    id="window"
+    class="plain"
+    aria-label="Shake the stones"
+    data-tip="Shake the stones"
+    data-tip-keys="S"
+    on.click={session.obey(:shake)}
+  ></button>
+}
+
+pub view Legend() {
+  live caption = Caption(session.world)
+
+  <div id="caption">
+    <h2 aria-live="polite">{@caption.title}</h2>
+    if session.choices.is_empty() { <p>{@caption.detail}</p> }
+    for animal in session.choices key animal.name {
+      <button class="small" on.click={session.obey(:choose(animal))}>{animal.title}</button>
+    }
+  </div>
+}
+
+pub view Tools() {
+  <div id="tools">
+    if session.world.story.act == :ended {
+      <button class="primary" on.click={session.obey(:begin_again)}>"Find another pebble"</button>
+    }
+    <Toggle
+      label="Pause"
+      keys="P"
+      icon={icons.pause}
+      order={:pause}
+      is_on={session.world.is_paused}
+    />
+    <Toggle
+      label="Hurry"
+      keys="H"
+      icon={icons.fast_forward}
+      order={:hurry}
+      is_on={session.world.is_hurried}
+    />
+  </div>
+}
+
+view Toggle(label: Str, keys: Str, icon: icons.Drawing, order: Order, is_on: Bool) {
+  <button
+    class="ghost icon"
+    aria-label={label}
+    aria-pressed={is_on}
+    data-tip={label}
+    data-tip-keys={keys}
+    on.click={session.obey(order)}
+  >
+    <Icon name={icon}/>
+  </button>
+}
