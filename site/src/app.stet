@@ -61,7 +61,7 @@ view Page() {
     } else {
       <controls.Wall/>
       <controls.RoundWindow/>
-      <div id="strip"></div>
+      <controls.Timeline/>
       <controls.Legend/>
       <controls.Tools/>
     }

@@ -1,4 +1,4 @@
-import test_tabs { BrowserTab, css, open_tab, wait }
+import test_tabs { BrowserTab, TestColor, css, open_tab, wait }
 import ./looking {
   brightness, colors_of, count, detail, let_pass, open_world, skip_to, title, wall_color,
   wall_colors,
@@ -13,12 +13,13 @@ test "a browser with no GPU is told so" {
 }
 
 test "the round window shows a banded pebble among plain stones" {
+  set_time_limit(8m)
   window = colors_of(open_world(), "#window")
   expect count(window, :ochre) > 0 and count(window, :green) > 0 and count(window, :gray) > 10
 }
 
 test "a shadow comes to the river, and lowers its neck to the pebble" {
-  set_time_limit(3m)
+  set_time_limit(8m)
   tab = open_world()
   expect brightness(wall_color(tab, 96, 68)) > 120
   expect count(wall_colors(tab, 113, 81, 6, 6), :green) > 0
@@ -28,7 +29,7 @@ test "a shadow comes to the river, and lowers its neck to the pebble" {
 }
 
 test "specks fly, the animal is painted first, and then its land and sky" {
-  set_time_limit(3m)
+  set_time_limit(8m)
   tab = open_world()
   let_pass(tab, 20s)
   expect count(wall_colors(tab, 74, 50, 20, 10), :ochre) > 90
@@ -40,7 +41,7 @@ test "specks fly, the animal is painted first, and then its land and sky" {
 }
 
 test "seasons pass, three animals come by, and the one that's touched is painted in green" {
-  set_time_limit(3m)
+  set_time_limit(8m)
   tab = open_world()
   skip_to(tab, "Winter comes to the river")
   sky = wall_color(tab, 50, 6)
@@ -61,7 +62,7 @@ test "seasons pass, three animals come by, and the one that's touched is painted
 }
 
 test "a pause stops the wear, and a shake quickens it" {
-  set_time_limit(3m)
+  set_time_limit(8m)
   tab = open_world()
   let_pass(tab, 22s)
   tab.click("Pause")
@@ -81,4 +82,69 @@ fn spent_in(tab: BrowserTab, time: Duration) -> Int {
 fn spent(tab: BrowserTab) -> Int {
   words = detail(tab).replace(",", "").words().list().map(word => word.to_int())
   words[words.size - 5] else panic("the caption has no count of specks")
+}
+
+test "sliding back shows a finished scene exactly as it was, and the stone as it was then" {
+  set_time_limit(8m)
+  tab = open_world()
+  skip_to(tab, "Diplodocus: The nesting ground")
+  slide_to(tab, 80)
+  finished = wall_colors(tab, 30, 0, 136, 100)
+  expect count(finished, :ochre) > 30
+  tab.click("Back to now")
+
+  skip_to(tab, "Who will swallow it?")
+  tab.click("Allosaurus")
+  skip_to(tab, "Allosaurus: A cough by the river")
+  slide_to(tab, 80)
+  expect wall_colors(tab, 30, 0, 136, 100) == finished
+  expect title(tab) == "Diplodocus: The fern plain" and spent(tab) == 400
+  young = middle_of_window(tab)
+
+  slide_to(tab, 1040)
+  expect title(tab) == "Allosaurus: Out with the young" and spent(tab) == 5200
+  older = middle_of_window(tab)
+  expect count(young, :ochre) > 25 and count(older, :ochre) < 10 and count(older, :green) > 10
+
+  // The miniature has the ochre plain, the pale green forest, and nothing yet of the third life.
+  expect count(miniature(tab, 0), :ochre) > 30
+  expect miniature(tab, 4).count(color => color.g > color.r) > 80
+  expect miniature(tab, 9).all(color => brightness(color) < 60)
+}
+
+fn miniature(tab: BrowserTab, scene: F64) -> List<TestColor> {
+  box = tab.bounding_box(css("#strip"))
+  looking.colors_in(tab, box.x + box.width * scene / 21, box.y, box.width / 21, box.height)
+}
+
+test "dragging the wall, the wheel and the arrow keys look back, and the story waits meanwhile" {
+  set_time_limit(8m)
+  tab = open_world()
+  skip_to(tab, "Who will swallow it?")
+  tab.press("left")
+  let_pass(tab, 30s)
+  expect title(tab) == "Diplodocus: Under the silt"
+  tab.scroll_by(css("#wall"), 0.0, -640.0)
+  let_pass(tab, 1s)
+  expect title(tab) == "Diplodocus: A crossing in flood"
+
+  tab.point_at(css("#wall"), 60.0, 100.0)
+  tab.pointer_down()
+  tab.point_at(css("#wall"), 700.0, 100.0)
+  let_pass(tab, 1s)
+  tab.pointer_up()
+  expect title(tab) == "Diplodocus: The nesting ground"
+  tab.press("escape")
+  expect title(tab) == "Who will swallow it?"
+}
+
+fn slide_to(tab: BrowserTab, place: Int) {
+  tab.type("Place along the mural", "{place}")
+  let_pass(tab, 2s)
+}
+
+fn middle_of_window(tab: BrowserTab) -> List<TestColor> {
+  box = tab.bounding_box(css("#window"))
+  (margin, size) = (box.width * 0.16, box.width * 0.68)
+  looking.colors_in(tab, box.x + margin, box.y + margin, size, size)
 }

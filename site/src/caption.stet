@@ -3,16 +3,21 @@ import ./rules/pebble
 import ./rules/strata { Band, SceneId }
 import ./story/season
 import ./story/story { Story }
+import ./viewpoint
 import ./world { World }
 
 pub data Caption { title: Text, detail: Text }
 
 pub fn Caption.new(world: World) -> Caption {
   story = world.story
-  Caption {
-    title: happening(story),
-    detail: account(story, story.scene(), story.mural.pebble.worn),
+  if not world.is_looking_back() {
+    return Caption { title: happening(story), detail: account(story, story.scene(), world.worn()) }
   }
+
+  scene = viewpoint.scene_at(world.eye.place)
+  is_bare = story.mural.strokes_of(scene).is_empty()
+  title: Text = if is_bare { "By the river" } else { scene_title(story, scene) }
+  Caption { title, detail: account(story, scene, world.worn()) }
 }
 
 fn happening(story: Story) -> Text {

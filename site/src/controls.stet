@@ -1,5 +1,6 @@
 // The parts of the page that lie over the canvas.
 import icons { Icon }
+import ./art/sketch
 import ./caption { Caption }
 import ./session { Order }
 
@@ -7,8 +8,28 @@ pub view Wall() {
   <div
     id="wall"
     class.choosing={not session.choices.is_empty()}
-    on.pointerup={session.tap(event)}
+    on.pointerdown={session.press(event)}
+    on.pointermove={session.move(event)}
+    on.pointerup={session.lift(event)}
+    on.pointercancel={session.cancel(event)}
+    on.wheel.prevent={session.turn_wheel(event)}
   ></div>
+}
+
+// The slider itself is invisible, and lies over the miniature that the canvas draws.
+pub view Timeline() {
+  live place = session.world.goal().to_int_clamped()
+
+  <div id="strip" data-tip="Slide back to see the stone at any age">
+    <input
+      type="range"
+      aria-label="Place along the mural"
+      min="0"
+      max={sketch.wall_length.to_int_clamped()}
+      value={@place}
+      on.input={session.slide_to(value)}
+    />
+  </div>
 }
 
 pub view RoundWindow() {
@@ -36,7 +57,9 @@ pub view Legend() {
 
 pub view Tools() {
   <div id="tools">
-    if session.world.story.act == :ended {
+    if session.world.is_looking_back() {
+      <button class="primary" on.click={session.obey(:now)}>"Back to now"</button>
+    } else if session.world.story.act == :ended {
       <button class="primary" on.click={session.obey(:begin_again)}>"Find another pebble"</button>
     }
     <Toggle

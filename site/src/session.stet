@@ -1,14 +1,18 @@
 // The page's one world, and the commands that its buttons and keys give.
 import page
-import shading { vec2 }
+import shading { Vec2, vec2 }
+import extra/gestures
 import widgets/shortcuts { Command }
+import ./art/sketch
 import ./figures/species { Species }
 import ./layout { Area, Layout }
 import ./world { World }
 
 pub var world = World(Random.below(1_000_000))
+var pointers = gestures.Pointers()
+var flick = gestures.Flick()
 
-pub type Order = pause | hurry | shake | begin_again | choose(Species)
+pub type Order = pause | hurry | shake | begin_again | choose(Species) | earlier | later | now
 
 pub live seed = @world.story.seed
 pub live choices = @world.choices()
@@ -17,6 +21,9 @@ pub const commands: List<Command<Order>> = [
   Command { id: :pause, label: "Pause", keys: "p" },
   Command { id: :hurry, label: "Hurry", keys: "h" },
   Command { id: :shake, label: "Shake the stones", keys: "s" },
+  Command { id: :earlier, label: "Look at the scene before", keys: "left" },
+  Command { id: :later, label: "Look at the scene after", keys: "right" },
+  Command { id: :now, label: "Back to now", keys: "escape" },
 ]
 
 pub fn obey(order: Order) {
@@ -26,15 +33,58 @@ pub fn obey(order: Order) {
     :shake => @world.shake()
     :begin_again => @world = World(@seed + 1)
     :choose(animal) => @world.choose(animal)
+    :earlier => @world.slide_by(-sketch.width)
+    :later => @world.slide_by(sketch.width)
+    :now => @world.return_to_now()
   }
 }
 
 pub fn advance(seconds: F32) { @world.advance(seconds) }
 
-pub fn tap(event: PointerEvent) {
-  layout = measure() else return
-  @world.touch(layout.on_wall(vec2(F32(event.client_x), F32(event.client_y)), @world.gaze()))
+pub fn slide_to(place: Int) { @world.slide_to(F32(place)) }
+
+// ## The pointer, on the wall
+
+// A flick carries the wall as far as it would have been dragged in this long.
+const coasting_ms = 350.0
+
+pub fn press(event: PointerEvent) {
+  @pointers.press(event)
+  @flick = gestures.Flick()
 }
+
+pub fn move(event: PointerEvent) {
+  motion = @pointers.move(event) else return
+  @flick.add(motion, event.time_stamp)
+  drag(motion.dx)
+}
+
+pub fn lift(event: PointerEvent) {
+  if @pointers.lift(event) {
+    tap(vec2(F32(event.client_x), F32(event.client_y)))
+  } else if @flick.speed(event.time_stamp) is some((across, _)) {
+    drag(across * coasting_ms)
+  }
+}
+
+pub fn cancel(event: PointerEvent) { @pointers.cancel(event) }
+
+pub fn turn_wheel(event: PointerEvent) {
+  motion = gestures.wheel(event)
+  drag(motion.dx + motion.dy)
+}
+
+fn drag(pixels: F64) {
+  layout = measure() else return
+  @world.slide_by(F32(-pixels) / layout.wall_scale())
+}
+
+fn tap(pixel: Vec2) {
+  layout = measure() else return
+  @world.touch(layout.on_wall(pixel, @world.gaze()))
+}
+
+// ## The layout
 
 pub fn measure() -> Layout? {
   Layout {

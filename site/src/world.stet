@@ -1,14 +1,17 @@
 // The story, and all that the viewer can do to it. None of this is on the GPU.
 import shading { Vec2, saturate }
+import ./art/sketch
 import ./figures/species { Species }
 import ./story/staging
 import ./story/story { Story }
+import ./viewpoint { Viewpoint }
 
 const step_seconds: F32 = 1.0 / 60.0
 
 // `shaken` is how many more seconds the stones will rattle for.
 pub type World {
   pub readonly story: Story,
+  pub readonly eye: Viewpoint = Viewpoint(),
   pub is_paused: Bool = false,
   pub is_hurried: Bool = false,
   shaken: F32 = 0,
@@ -18,10 +21,11 @@ pub type World {
 pub fn World.new(seed: Int) -> World { World { story: Story(seed) } }
 
 // The place along the wall that's in the middle of the picture.
-pub fn World.gaze(self) -> F32 { staging.focus(@story) }
+pub fn World.gaze(self) -> F32 { max(@eye.place, sketch.width / 2) }
 
+// The story waits for a viewer who is looking back, so that no choice is missed.
 pub fn World.advance(edit self, seconds: F32) {
-  if not @is_paused {
+  if not @is_paused and not @is_looking_back() {
     @unspent += seconds * (if @is_hurried { 4 } else { 1 })
   }
 
@@ -31,14 +35,33 @@ pub fn World.advance(edit self, seconds: F32) {
   }
 
   @shaken -= seconds
+  @eye.glide(seconds, staging.focus(@story))
 }
 
 pub fn World.shake(edit self) { @shaken = 2.5 }
 
+// ## Looking back
+
+pub fn World.is_looking_back(self) -> Bool { @eye.goal is not none }
+
+// The place that the viewer is at, or is gliding to.
+pub fn World.goal(self) -> F32 { @eye.goal else staging.focus(@story) }
+
+pub fn World.slide_to(edit self, place: F32) { @eye.slide_to(place, staging.focus(@story)) }
+
+pub fn World.slide_by(edit self, distance: F32) { @slide_to(@goal() + distance) }
+
+pub fn World.return_to_now(edit self) { @slide_to(staging.focus(@story)) }
+
+// How worn the stone in the window is.
+pub fn World.worn(self) -> Int {
+  if @is_looking_back() { viewpoint.worn_at(@story, @eye.place) } else { @story.mural.pebble.worn }
+}
+
 // ## Choosing a host
 
 pub fn World.choices(self) -> List<Species> {
-  if @story.act == :parade { @story.passersby() } else { [] }
+  if @story.act == :parade and not @is_looking_back() { @story.passersby() } else { [] }
 }
 
 pub fn World.choose(edit self, animal: Species) {

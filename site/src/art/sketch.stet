@@ -9,6 +9,7 @@ import ./shapes
 pub const width: F32 = 160
 pub const height: F32 = 100
 pub const ground: F32 = 86
+pub const wall_length = F32(strata.last_scene + 1) * width
 
 // Each scene trails off this far into the place for the next, which is then painted around it.
 pub const overhang: F32 = 16

@@ -11,6 +11,7 @@ import ./grain
 import ./paint { Paint }
 import ./plaster { Daylight }
 import ./shadows { Shadows }
+import ./strip { Strip }
 import ./window
 
 const room = srgb(0x1d1714)
@@ -18,7 +19,7 @@ const room = srgb(0x1d1714)
 // The pebble is shown far larger than life on the wall, or it would be lost under a foot.
 const pebble_scale: F32 = 1.3e-7
 
-pub type Studio { noises: g.Texture, agate: Agate, paint: Paint, shadows: Shadows }
+pub type Studio { noises: g.Texture, agate: Agate, paint: Paint, shadows: Shadows, strip: Strip }
 
 pub fn Studio.new(world: World) -> Studio {
   noises = grain.tile()
@@ -27,12 +28,14 @@ pub fn Studio.new(world: World) -> Studio {
     agate: Agate(world.story.mural.pebble, noises),
     paint: Paint(noises),
     shadows: Shadows(world.story),
+    strip: Strip(),
   }
 }
 
 pub fn Studio.draw(edit self, canvas: HTMLCanvasElement, world: World, layout: Layout) {
   @paint.follow(world.story.mural)
   @shadows.follow(world.story)
+  @strip.follow(@paint, world.story.time)
 
   var frame = g.Frame.new(canvas)
   pixels = vec2(F32(frame.width), F32(frame.height))
@@ -53,6 +56,8 @@ pub fn Studio.draw(edit self, canvas: HTMLCanvasElement, world: World, layout: L
     pass.camera = camera
     @draw_wall(edit pass, world.story, shade, camera.size.y / pixels.y)
     clip(edit pass, layout.whole(), layout, pixels)
+    pass.camera = layout.camera(Vec2.zero(), 1)
+    @strip.draw(edit pass, layout.strip, world.eye.place)
     @draw_window(edit pass, world, layout)
   })
 }
@@ -93,8 +98,14 @@ fn Studio.draw_wall(
 
 fn Studio.draw_window(self, edit pass: g.RenderPass, world: World, layout: Layout) {
   pass.camera = layout.camera(layout.window.center(), layout.window_radius())
-  window.draw_stones(edit pass, @noises, @agate, world.story)
+  if world.is_looking_back() or world.story.act == :ended {
+    window.draw_specimen(edit pass, @agate, world.story.mural.pebble, world.worn())
+  } else {
+    window.draw_stones(edit pass, @noises, @agate, world.story)
+  }
+
   window.draw_rim(edit pass)
+  if world.is_looking_back() { return }
 
   pass.camera = layout.wall_camera(world.gaze())
   source = paint.Source {

@@ -3,6 +3,7 @@ import gpu
 import graphics as g
 import math { pi }
 import shading { Quad, Rgb, Rgba, Vec2, black, direction, fract, sin, smoothstep, srgb, vec2 }
+import ../rules/pebble { Pebble }
 import ../story/gizzard { Stone }
 import ../story/season { Season }
 import ../story/story { Story }
@@ -17,6 +18,7 @@ const pale_stone = srgb(0xa39888)
 const brass = srgb(0xc9a25e)
 const deep_water = srgb(0x123c48)
 const shallows = srgb(0x6cb0a8)
+const velvet = srgb(0x38344a)
 const frost = srgb(0xdcecf8)
 
 pub fn draw_stones(edit pass: g.RenderPass, noises: g.Texture, banded: Agate, story: Story) {
@@ -53,6 +55,15 @@ pub fn draw_stones(edit pass: g.RenderPass, noises: g.Texture, banded: Agate, st
     ice = smoothstep(0.5, 1, pixel.position_2d().length() + crystals * 0.7) * winter
     black.mix(frost, winter).with_alpha(max(dark, ice))
   })
+}
+
+// The stone by itself, enlarged, inside the outline that it began with.
+pub fn draw_specimen(edit pass: g.RenderPass, banded: Agate, stone: Pebble, worn: Int) {
+  glaze(edit pass, pixel => (velvet * (1.1 - pixel.position_2d().length())).opaque())
+  (scale, left) = (gizzard.magnification * 1.5, stone.grains.size - worn)
+  seen = Sighting { at: Vec2.zero(), angle: F32(worn) * 2e-4, scale, left }
+  agate.draw_first_outline(edit pass, stone, Sighting { ..seen, opacity: 0.5 })
+  banded.draw(edit pass, stone, seen)
 }
 
 // Colors the whole of the glass.

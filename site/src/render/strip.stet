@@ -1,0 +1,54 @@
+// Draws the whole length of the mural in miniature, with a marker where the viewer is looking.
+import gpu
+import graphics as g
+import shading { Camera2d, Quad, Vec2, fract, smoothstep, srgb, step, transparent, vec2 }
+import ../art/sketch { wall_length }
+import ../layout { Area }
+import ./paint { Paint }
+import ./plaster
+
+const rows = 96
+const unpainted = srgb(0x382e27)
+const marker = srgb(0xfff4dc)
+
+// `second` is the story's time when the miniature was last drawn.
+pub type Strip { miniature: g.Texture, second: F32 = 0 }
+
+pub fn Strip.new() -> Strip {
+  sampler = g.Sampler { repeats: false }
+  Strip {
+    miniature: g.create_texture_by_drawing(
+      3072,
+      rows,
+      transparent,
+      (edit _) => {},
+      sampler: sampler,
+    ),
+  }
+}
+
+// It takes every stroke there is, so it's drawn only once a second.
+pub fn Strip.follow(edit self, paint: Paint, time: F32) {
+  if time.floor() == @second { return }
+  @second = time.floor()
+  @miniature.redraw(transparent, (edit pass) => {
+    pass.camera = Camera2d { top_left: Vec2.zero(), size: vec2(wall_length, sketch.height) }
+    paint.draw(edit pass, time, sketch.height / rows)
+  })
+}
+
+// The pass's camera has to be in the page's pixels.
+pub fn Strip.draw(self, edit pass: g.RenderPass, area: Area, place: F32) {
+  pass.draw_quads(
+    gpu.Buffer.of([area]),
+    :alpha,
+    box => Quad.rectangle(box.center(), box.size, 0),
+    (pixel, box) => {
+      painted = pixel.sample(@miniature, pixel.uv)
+      bare = unpainted * (0.4 + 0.6 * step(0.04, fract(pixel.uv.x * wall_length / sketch.width)))
+      color = painted.rgb() + bare.mix(plaster.lime, painted.a) * (1 - painted.a)
+      gap = (pixel.uv.x - place / wall_length).abs() * box.size.x
+      (color * smoothstep(1, 5, gap)).mix(marker, smoothstep(2, 1, gap)).opaque()
+    },
+  )
+}

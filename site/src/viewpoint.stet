@@ -1,0 +1,36 @@
+// Where the viewer is looking along the wall, and how old the stone was there.
+import shading { exp, mix, saturate }
+import ./art/sketch
+import ./rules/strata { SceneId }
+import ./story/staging
+import ./story/story { Story }
+
+// `goal` is none while the viewer is following the story. `place` glides after it.
+pub type Viewpoint { pub readonly place: F32 = sketch.width / 2, pub readonly goal: F32? = none }
+
+pub fn Viewpoint.new() -> Viewpoint { Viewpoint {} }
+
+// Sliding as far as the present, or past it, goes back to following the story.
+pub fn Viewpoint.slide_to(edit self, wanted: F32, present: F32) {
+  @goal = if wanted < present { max(wanted, 0) } else { none }
+}
+
+pub fn Viewpoint.glide(edit self, seconds: F32, present: F32) {
+  goal = @goal else present
+  @place = mix(goal, @place, exp(seconds * -14))
+  if (@place - goal).abs() < 0.05 { @place = goal }
+}
+
+pub fn scene_at(place: F32) -> SceneId {
+  (place / sketch.width).to_int_clamped(0, strata.last_scene)
+}
+
+// How many grains had gone by this place. A scene's own are spread evenly across its width,
+// or for the latest scene, as far as the present.
+pub fn worn_at(story: Story, place: F32) -> Int {
+  scene = scene_at(place)
+  left = staging.corner_of(scene).x
+  width = if scene < story.scene() { sketch.width } else { max(staging.focus(story) - left, 1) }
+  within = F32(story.mural.strokes_of(scene).size) * saturate((place - left) / width)
+  story.mural.spent_before(scene) + within.to_int_clamped()
+}
