@@ -148,3 +148,45 @@ fn middle_of_window(tab: BrowserTab) -> List<TestColor> {
   (margin, size) = (box.width * 0.16, box.width * 0.68)
   looking.colors_in(tab, box.x + margin, box.y + margin, size, size)
 }
+
+test "a child pockets the tiny stone, and the whole mural has a color for each life" {
+  set_time_limit(10m)
+  tab = open_world()
+  skip_to(tab, "She puts it in her pocket")
+  skip_to(tab, "This is what the pebble paid for")
+  expect detail(tab) == "Today · 10.0 mm, worn to its core · 16,800 of 16,800 specks spent"
+  expect 0 < count(middle_of_window(tab), :red) < 10
+  slide_to(tab, 3280)
+  raincoat = wall_color(tab, 120, 64)
+  expect raincoat.r > 220 and raincoat.g > 170 and raincoat.b < 100
+
+  tab.click("See the whole mural")
+  let_pass(tab, 1s)
+  for row, color in [looking.Hue.ochre, :green, :red, :blue, :violet] {
+    expect count(looking.colors_in(tab, 220, 54 + F64(row) * 77, 440, 24), color) > 30
+  }
+
+  tab.point_at(css("#wall"), 500.0, 40.0)
+  tab.pointer_down()
+  tab.pointer_up()
+  let_pass(tab, 2s)
+  expect title(tab) == "Diplodocus: A crossing in flood"
+
+  tab.click("Back to now")
+  tab.click("Find another pebble")
+  let_pass(tab, 2s)
+  expect title(tab) == "A jagged pebble lies by a river" and spent(tab) == 0
+  expect count(wall_colors(tab, 40, 88, 60, 10), :ochre) == 0
+}
+
+test "the mural is still there after the GPU has been lost" {
+  set_time_limit(8m)
+  tab = open_world()
+  let_pass(tab, 30s)
+  tab.click("Pause")
+  let_pass(tab, 1s)
+  before = wall_colors(tab, 30, 0, 130, 100)
+  tab.lose_gpu(missing_for: 1s)
+  wait(4s)
+  expect wall_colors(tab, 30, 0, 130, 100) == before and count(before, :ochre) > 20
+}

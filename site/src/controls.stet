@@ -76,6 +76,7 @@ pub view Tools() {
       order={:hurry}
       is_on={session.world.is_hurried}
     />
+    <Toggle label="See the whole mural" keys="W" icon={icons.rows_3} order={:show_all} is_on={session.world.shows_all}/>
   </div>
 }
 

@@ -7,6 +7,10 @@ pub data Area { top_left: Vec2, size: Vec2 }
 
 pub fn Area.center(self) -> Vec2 { @top_left + @size / 2 }
 
+pub fn Area.has(self, pixel: Vec2) -> Bool {
+  ((pixel - @center()) / @size).max_abs_component() <= 0.5
+}
+
 pub data Layout { screen: Vec2, wall: Area, window: Area, strip: Area }
 
 // A camera that puts the origin at a place on the screen, with this many pixels to a unit.

@@ -6,13 +6,15 @@ import widgets/shortcuts { Command }
 import ./art/sketch
 import ./figures/species { Species }
 import ./layout { Area, Layout }
+import ./overview
+import ./viewpoint
 import ./world { World }
 
 pub var world = World(Random.below(1_000_000))
 var pointers = gestures.Pointers()
 var flick = gestures.Flick()
 
-pub type Order = pause | hurry | shake | begin_again | choose(Species) | earlier | later | now
+pub type Order = pause | hurry | shake | begin_again | choose(Species) | earlier | later | now | show_all
 
 pub live seed = @world.story.seed
 pub live choices = @world.choices()
@@ -21,6 +23,7 @@ pub const commands: List<Command<Order>> = [
   Command { id: :pause, label: "Pause", keys: "p" },
   Command { id: :hurry, label: "Hurry", keys: "h" },
   Command { id: :shake, label: "Shake the stones", keys: "s" },
+  Command { id: :show_all, label: "See the whole mural", keys: "w" },
   Command { id: :earlier, label: "Look at the scene before", keys: "left" },
   Command { id: :later, label: "Look at the scene after", keys: "right" },
   Command { id: :now, label: "Back to now", keys: "escape" },
@@ -30,6 +33,7 @@ pub fn obey(order: Order) {
   match order {
     :pause => @world.is_paused = not @world.is_paused
     :hurry => @world.is_hurried = not @world.is_hurried
+    :show_all => @world.shows_all = not @world.shows_all
     :shake => @world.shake()
     :begin_again => @world = World(@seed + 1)
     :choose(animal) => @world.choose(animal)
@@ -81,7 +85,11 @@ fn drag(pixels: F64) {
 
 fn tap(pixel: Vec2) {
   layout = measure() else return
-  @world.touch(layout.on_wall(pixel, @world.gaze()))
+  if not @world.shows_all {
+    @world.touch(layout.on_wall(pixel, @world.gaze()))
+  } else if overview.place_at(overview.rows(layout, @world.story.scene()), pixel) is some(place) {
+    @world.slide_to((F32(viewpoint.scene_at(place)) + 0.5) * sketch.width)
+  }
 }
 
 // ## The layout

@@ -14,6 +14,7 @@ pub type World {
   pub readonly eye: Viewpoint = Viewpoint(),
   pub is_paused: Bool = false,
   pub is_hurried: Bool = false,
+  pub shows_all: Bool = false,
   shaken: F32 = 0,
   unspent: F32 = step_seconds / 2,
 }
@@ -42,12 +43,15 @@ pub fn World.shake(edit self) { @shaken = 2.5 }
 
 // ## Looking back
 
-pub fn World.is_looking_back(self) -> Bool { @eye.goal is not none }
+pub fn World.is_looking_back(self) -> Bool { @eye.goal is not none or @shows_all }
 
 // The place that the viewer is at, or is gliding to.
 pub fn World.goal(self) -> F32 { @eye.goal else staging.focus(@story) }
 
-pub fn World.slide_to(edit self, place: F32) { @eye.slide_to(place, staging.focus(@story)) }
+pub fn World.slide_to(edit self, place: F32) {
+  @eye.slide_to(place, staging.focus(@story))
+  @shows_all = false
+}
 
 pub fn World.slide_by(edit self, distance: F32) { @slide_to(@goal() + distance) }
 

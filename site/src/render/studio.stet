@@ -3,6 +3,7 @@ import browser
 import graphics as g
 import shading { Vec2, srgb, transparent, vec2 }
 import ../layout { Area, Layout }
+import ../overview
 import ../story/staging
 import ../story/story { Story }
 import ../world { World }
@@ -52,9 +53,14 @@ pub fn Studio.draw(edit self, canvas: HTMLCanvasElement, world: World, layout: L
   )
 
   frame.render_to_screen(room, (edit pass) => {
-    clip(edit pass, layout.wall, layout, pixels)
-    pass.camera = camera
-    @draw_wall(edit pass, world.story, shade, camera.size.y / pixels.y)
+    if world.shows_all {
+      @draw_overview(edit pass, world.story, layout, pixels)
+    } else {
+      clip(edit pass, layout.wall, layout, pixels)
+      pass.camera = camera
+      @draw_wall(edit pass, world.story, shade, camera.size.y / pixels.y)
+    }
+
     clip(edit pass, layout.whole(), layout, pixels)
     pass.camera = layout.camera(Vec2.zero(), 1)
     @strip.draw(edit pass, layout.strip, world.eye.place)
@@ -93,6 +99,16 @@ fn Studio.draw_wall(
       left: stone.left(),
       opacity: seen.opacity,
     })
+  }
+}
+
+fn Studio.draw_overview(self, edit pass: g.RenderPass, story: Story, layout: Layout, pixels: Vec2) {
+  for row in overview.rows(layout, story.scene()) {
+    clip(edit pass, row.area, layout, pixels)
+    camera = layout.camera(row.area.top_left - vec2(row.left * row.scale, 0), row.scale)
+    pass.camera = camera
+    pass.fill(_ => plaster.lime)
+    @paint.draw(edit pass, story.time, camera.size.y / pixels.y)
   }
 }
 
