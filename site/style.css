@@ -58,7 +58,7 @@ main:has(#sorry) h1 { color: inherit; }
 #caption { grid-area: caption; align-self: center; }
 #caption h2 { margin: 0; font: italic 400 clamp(16px, 2vw, 23px) / 1.25 var(--font-heading); }
 #caption p { margin: 3px 0 0; color: #bba98f; font-size: 14px; line-height: 1.3; font-variant-numeric: tabular-nums; }
-#caption button { margin: 5px 8px 0 0; border-color: #c9a25e; }
+#caption button { margin: 5px 8px 0 0; }
 
 #tools { grid-area: tools; display: flex; align-items: center; gap: 4px; margin-right: 20px; }
 #tools [aria-pressed="true"] { color: #1d1714; background: #c9a25e; }
@@ -66,8 +66,9 @@ main:has(#sorry) h1 { color: inherit; }
 /* On a tall screen the wall keeps a whole scene in view, and the window goes below it. */
 @media (max-aspect-ratio: 1) {
   main {
-    --window: min(62vw, 100dvh - 68vw - 250px);
-    grid-template: "wall" 68vw "strip" 44px "window" 1fr "caption" 104px "tools" 56px / minmax(0, 1fr);
+    --wall: min(68vw, 45dvh);
+    --window: clamp(80px, 100dvh - var(--wall) - 250px, 62vw);
+    grid-template: "wall" var(--wall) "strip" 44px "window" 1fr "caption" 104px "tools" 56px / minmax(0, 1fr);
   }
 
   #strip { margin: 12px 12px 0; }

@@ -45,6 +45,7 @@ task play {
 
 view Page() {
   var keys = shortcuts.Listener()
+  live has_begun = session.world.story.time > 7
 
   <main
     class="dark"
@@ -55,7 +56,7 @@ view Page() {
       aria-label="A long mural of dinosaurs, painted with the dust of a pebble that tumbles in a round window."
       on.mount={@screen = element}
     ></canvas>
-    <h1 class.gone={session.world.story.time > 7}>"What the Pebble Paid For"</h1>
+    <h1 class.gone={@has_begun}>"What the Pebble Paid For"</h1>
     if @has_gpu == false {
       <p id="sorry">"This page needs WebGPU."</p>
     } else {

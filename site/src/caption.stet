@@ -16,7 +16,14 @@ pub fn Caption.new(world: World) -> Caption {
 
   scene = viewpoint.scene_at(world.eye.place)
   is_bare = story.mural.strokes_of(scene).is_empty()
-  title: Text = if world.shows_all { "Touch a scene to visit it" } else if is_bare { "By the river" } else { scene_title(story, scene) }
+  title: Text = if world.shows_all {
+    "Touch a scene to visit it"
+  } else if is_bare {
+    "By the river"
+  } else {
+    scene_title(story, scene)
+  }
+
   Caption { title, detail: account(story, scene, world.worn()) }
 }
 

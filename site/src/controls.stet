@@ -50,7 +50,7 @@ pub view Legend() {
     <h2 aria-live="polite">{@caption.title}</h2>
     if session.choices.is_empty() { <p>{@caption.detail}</p> }
     for animal in session.choices key animal.name {
-      <button class="small" on.click={session.obey(:choose(animal))}>{animal.title}</button>
+      <button class="small primary" on.click={session.obey(:choose(animal))}>{animal.title}</button>
     }
   </div>
 }
@@ -76,7 +76,13 @@ pub view Tools() {
       order={:hurry}
       is_on={session.world.is_hurried}
     />
-    <Toggle label="See the whole mural" keys="W" icon={icons.rows_3} order={:show_all} is_on={session.world.shows_all}/>
+    <Toggle
+      label="See the whole mural"
+      keys="W"
+      icon={icons.rows_3}
+      order={:show_all}
+      is_on={session.world.shows_all}
+    />
   </div>
 }
 

@@ -14,7 +14,16 @@ pub var world = World(Random.below(1_000_000))
 var pointers = gestures.Pointers()
 var flick = gestures.Flick()
 
-pub type Order = pause | hurry | shake | begin_again | choose(Species) | earlier | later | now | show_all
+pub type Order =
+  | pause
+  | hurry
+  | shake
+  | begin_again
+  | choose(Species)
+  | earlier
+  | later
+  | now
+  | show_all
 
 pub live seed = @world.story.seed
 pub live choices = @world.choices()

@@ -1,5 +1,5 @@
 // The plan for one scene, and how it's fitted to the grains that will pay for it.
-import shading { vec2 }
+import shading { saturate, vec2 }
 import ../chance { Chance }
 import ../rules/mark { Mark, Style }
 import ../rules/strata { Band, Pigment, SceneId }
@@ -59,23 +59,25 @@ pub fn Sketch.fit(edit self, scene: SceneId) -> List<Mark> {
   var fitted = List<Mark>()
   for layer in strata.layers(scene) {
     marks = @marks_in(layer.pigment, strata.band_of(scene))
-    broad = marks.filter(mark => mark.style.brush is :flat | :wash)
+    broad = marks.filter(mark => mark.style.brush is :flat | :wash and mark.from.x < width)
     for k in 0..layer.grains { fitted.push(marks.get(k) else retouch(edit @chance, broad)) }
   }
 
   fitted
 }
 
-// A short stroke over one of the broad ones, or a blade of grass if there aren't any.
+// A short stroke over one of the broad ones, or a glint on the ground if there aren't any.
 fn retouch(edit chance: Chance, broad: [Mark]) -> Mark {
   if broad.is_empty() {
-    root = vec2(chance.between(6, width), chance.between(ground + 3, height))
-    tip = root + vec2(chance.within(1), -chance.between(1, 3))
-    return shapes.sweep(root, tip, 0.1, 0.2, Style { tone: chance.between(0.3, 0.7), nearness: 1 })
+    from = vec2(chance.between(6, width), chance.between(ground + 2, height))
+    glint = Style { tone: chance.between(0.3, 0.6), nearness: 2 }
+    return shapes.sweep(from, from + vec2(chance.between(1, 3), 0), 0.05, 0.22, glint)
   }
 
+  // It keeps out of the overhang, where the stroke under it has run dry.
   under = broad[chance.below(broad.size)]
-  (t, across) = (chance.between(0, 1), chance.between(-0.9, 0.1))
+  inside = saturate((width - under.from.x) / (under.to.x - under.from.x))
+  (t, across) = (chance.between(0, inside), chance.between(-0.9, 0.1))
   drop = under.radius(t) * (if under.style.brush == :flat { across + 1 } else { across + 0.4 })
   at = under.point(t) + vec2(0, drop)
   reach = under.heading(t) * chance.between(1, 4)

@@ -3,7 +3,7 @@ import gpu
 import graphics as g
 import shading { Quad, Rgb, Rgba, Vec2, mix, saturate, smoothstep, srgb, vec2 }
 import ../art/sketch
-import ../rules/mark { Mark }
+import ../rules/mark { Mark, Style }
 import ../rules/mural { Mural, Stroke }
 import ../rules/strata { Pigment }
 import ./bristles { Spot }
@@ -93,7 +93,11 @@ fn Daub.color(self, noises: g.Texture, spot: Spot, time: F32, pixel_size: F32) -
   tooth = grain.scaled(noises, spot.at * 1.1, pixel_size * 1.1)
 
   roughness = min(spot.radius * 0.25, 0.55)
-  inside = bristles.depth_inside(@mark, spot) + tooth.cloudy * roughness
+
+  // From far away, a frond's leaflets are finer than the pixels, so it's drawn as a solid leaf.
+  solid = Mark { ..@mark, style: Style { ..style, brush: :round } }
+  shape = if style.brush == :comb and pixel_size > 0.45 { solid } else { @mark }
+  inside = bristles.depth_inside(shape, spot) + tooth.cloudy * roughness
   pooling = smoothstep(0.6, 0, inside) * 0.05
   tone = style.tone - style.shade * downward + pooling + streaks.cloudy * 0.17 + tooth.cloudy * 0.09
 

@@ -18,7 +18,7 @@ import ./window
 const room = srgb(0x1d1714)
 
 // The pebble is shown far larger than life on the wall, or it would be lost under a foot.
-const pebble_scale: F32 = 1.3e-7
+const pebble_scale: F32 = 1.5e-7
 
 pub type Studio { noises: g.Texture, agate: Agate, paint: Paint, shadows: Shadows, strip: Strip }
 

@@ -15,7 +15,7 @@ const far_row = Planting {
   tone: 0.24,
   nearness: -5,
   from: -50,
-  to: 220,
+  to: 245,
 }
 
 const near_row = Planting {

@@ -43,7 +43,9 @@ fn remember(edit scene: Sketch, kind: Species, at: Vec2) {
   }
 }
 
+// The pebble gets one stroke for its own portrait.
 fn sparkle(edit scene: Sketch, at: Vec2) {
+  scene.add(:figure, shapes.dab(at, 0.9, Style { nearness: 1 }))
   for k in 0..7 {
     outward = direction(F32(k) * 0.5 - 2.3)
     tip = at + outward * (7 - F32(k % 2) * 2)

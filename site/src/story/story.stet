@@ -85,6 +85,7 @@ pub fn Story.choose(edit self, animal: Species) {
 
 // `shaking` multiplies the gizzard's own vigor.
 pub fn Story.step(edit self, seconds: F32, shaking: F32 = 1) {
+  if @act == :ended { return }
   @time += seconds
   @elapsed += seconds
   if @act.vigor > 0 { @gizzard.step(seconds, @act.vigor * shaking, @mural.pebble) }
