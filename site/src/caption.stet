@@ -19,7 +19,7 @@ pub fn Caption.new(world: World) -> Caption {
   title: Text = if world.shows_all {
     "Touch a scene to visit it"
   } else if is_bare {
-    "By the river"
+    "Bare plaster, still to be paid for"
   } else {
     scene_title(story, scene)
   }

@@ -1,5 +1,5 @@
 // How a kind of dinosaur is built. Each faces right, and stands with the origin under its belly.
-import shading { Vec2, Vec3, vec2, vec3 }
+import shading { Vec3, vec3 }
 import ../art/shapes
 import ../rules/mark { Mark, Style }
 

@@ -64,41 +64,50 @@ fn grains_under(distance: F32, jag: F32) -> F32 {
   2 * depth / (1 + sqrt(1 + 4 * depth * jag / pebble.jag_divisor / pebble.grain_depth))
 }
 
+// How the stone looks at one age. `skin` is the place in `rings` of the layer that's being worn.
+data Surface { angle: F32, scale: F32, total: F32, roughness: F32, skin: F32 }
+
 pub fn Agate.draw(self, edit pass: g.RenderPass, stone: Pebble, seen: Sighting) {
-  outline = corners(stone, seen.left)
-  total = F32(stone.grains.size)
-  roughness = F32(seen.left) / total
-  skin = (floor(F32(seen.left) / grains_per_texel - 0.05) + 0.5) * grains_per_texel
-  rind = min(roughness * 10, 0.2)
+  (left, total) = (F32(seen.left), F32(stone.grains.size))
+  skin = (floor((left - 0.5) / grains_per_texel) + 0.5) * grains_per_texel / total
+  surface = Surface { angle: seen.angle, scale: seen.scale, total, roughness: left / total, skin }
+  (outline, opacity) = (corners(stone, seen.left), seen.opacity)
   reach = F32(pebble.radius(1000, seen.left)) * seen.scale * 1.1
-  (angle, scale, opacity) = (seen.angle, seen.scale, seen.opacity)
   pass.draw_quads(
     gpu.Buffer.of([seen.at]),
     :alpha,
     at => Quad.square(at, reach),
-    (pixel, at) => {
-      place = place_on_stone(pixel.position_2d() - at, angle, scale)
-      turn = corners_round(place)
-      rim = between(outline, turn)
-      outward = place.length() / rim.radius
-      waver = grain.at(pixel, @noises, place / 5e6).cloudy * (1 - outward) * 3e6
-      pits = grain.at(pixel, @noises, place / 9e5).cloudy * roughness
-
-      // The layer that's being worn wraps over the edge as a rind, so that it can be seen from
-      // afar.
-      distance = (place.length() + waver) * (1 + rind)
-      depth = min(grains_under(distance, rim.jag), skin)
-      ring = pixel.sample(@rings, vec2(depth / total, 0.5)).rgb()
-      core = core_color.mix(core_rings, smoothstep(0.3, 1, sin(distance / 2.9e5)) * 0.8)
-      color = core.mix(ring, smoothstep(1, 1.03, distance / pebble.core_radius))
-
-      // A rough stone has flat facets, and a worn one is domed.
-      facing = direction(mix(turn, floor(turn) + 0.5, roughness) * tau / corner_count + angle)
-      tilt = outward * outward * (0.85 + roughness * 0.25 * sin(floor(turn) * 7))
-      edge = saturate((1 - outward) / pixel.width_of(_ => outward))
-      lit(color * (1 + pits * 0.7), facing * tilt, 1 - roughness).with_alpha(edge * opacity)
-    },
+    (pixel, at) => @color(pixel, at, outline, surface) * white.with_alpha(opacity),
   )
+}
+
+fn Agate.color(
+  self,
+  pixel: g.Fragment,
+  at: Vec2,
+  outline: gpu.Buffer<Corner>,
+  surface: Surface,
+) -> Rgba {
+  roughness = surface.roughness
+  place = place_on_stone(pixel.position_2d() - at, surface.angle, surface.scale)
+  turn = corners_round(place)
+  rim = between(outline, turn)
+  outward = place.length() / rim.radius
+  waver = grain.at(pixel, @noises, place / 5e6).cloudy * (1 - outward) * 3e6
+  pits = grain.at(pixel, @noises, place / 9e5).cloudy * roughness
+
+  // The layer that's being worn wraps over the edge as a rind, so that it can be seen from afar.
+  distance = (place.length() + waver) * (1 + min(roughness * 10, 0.2))
+  depth = min(grains_under(distance, rim.jag) / surface.total, surface.skin)
+  ring = pixel.sample(@rings, vec2(depth, 0.5)).rgb()
+  core = core_color.mix(core_rings, smoothstep(0.3, 1, sin(distance / 2.9e5)) * 0.8)
+  mineral = core.mix(ring, smoothstep(1, 1.03, distance / pebble.core_radius))
+
+  // A rough stone has flat facets, and a worn one is domed.
+  facet = mix(turn, floor(turn) + 0.5, roughness) * tau / corner_count + surface.angle
+  tilt = outward * outward * (0.85 + roughness * 0.25 * sin(floor(turn) * 7))
+  edge = saturate((1 - outward) / max(pixel.width_of(_ => outward), 1e-4))
+  lit(mineral * (1 + pits * 0.7), direction(facet) * tilt, 1 - roughness).with_alpha(edge)
 }
 
 // The outline that the stone began with, as a dotted line.

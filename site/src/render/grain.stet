@@ -1,6 +1,6 @@
 // A tile of noise for plaster, bristles and stone. Reading it is much cheaper than working it out.
 import graphics as g
-import shading { Vec2, fract, mix, noise, rgba, transparent, vec2 }
+import shading { Vec2, mix, noise, rgba, transparent, vec2 }
 
 // The tile is this many bumps wide.
 const period: F32 = 64

@@ -2,7 +2,7 @@
 // all light and shadow here, so they leave no trace.
 import graphics as g
 import shading {
-  Rgb, Vec2, direction, exp, floor, fract, rgb, saturate, sin, smoothstep, srgb, vec2, white,
+  Rgb, Vec2, direction, exp, floor, rgb, saturate, sin, smoothstep, srgb, vec2, white,
 }
 import ../scenery/riverside { far_bank, near_bank }
 import ../story/season { Season }

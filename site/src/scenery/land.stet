@@ -56,6 +56,11 @@ pub data Planting {
   to: F32 = sketch.width,
 }
 
+// Another row in the same place.
+pub fn Planting.of_kind(self, plant: Plant, count: Size, height: F32) -> Planting {
+  Planting { ..self, plant, count, height }
+}
+
 pub fn grow(edit scene: Sketch, row: Planting) {
   for k in 0..row.count {
     x = mix(row.from, row.to, (F32(k) + scene.between(0.1, 0.9)) / F32(row.count))

@@ -30,35 +30,16 @@ const near_row = Planting {
 
 pub fn marks(seed: Int, scene: Int) -> List<Mark> {
   var stage = Sketch(seed, scene)
-  land.grow(edit stage, far_row)
-  land.grow(edit stage, Planting {
-    ..far_row,
-    plant: :monkey_puzzle,
-    count: 7,
-    height: 48,
-    tone: 0.17,
-  })
-
-  land.grow(edit stage, Planting { ..far_row, plant: :tree_fern, count: 7, height: 24 })
-  land.grow(edit stage, near_row)
-  land.grow(edit stage, Planting { ..near_row, plant: :horsetail, count: 4, level: 88, from: 136 })
-  land.grow(edit stage, Planting {
-    ..near_row,
-    plant: :tree_fern,
-    count: 2,
-    height: 104,
-    from: 150,
-  })
-
-  land.grow(edit stage, Planting {
-    ..near_row,
-    plant: :tree_fern,
-    count: 1,
-    height: 110,
-    from: -30,
-    to: -14,
-  })
-
+  rows = [
+    far_row,
+    far_row.of_kind(:tree_fern, 7, 24),
+    Planting { ..far_row.of_kind(:monkey_puzzle, 7, 48), tone: 0.17 },
+    near_row,
+    Planting { ..near_row.of_kind(:horsetail, 4, 15), level: 88, from: 136 },
+    Planting { ..near_row.of_kind(:tree_fern, 2, 104), from: 155 },
+    Planting { ..near_row.of_kind(:tree_fern, 1, 110), from: -30, to: -14 },
+  ]
+  for row in rows { land.grow(edit stage, row) }
   land.boulders(edit stage, 12, 90, 1.6, 0)
   stage.planned.map(plan => plan.mark)
 }

@@ -19,10 +19,8 @@ pub fn calm(edit scene: Sketch, level: F32, tone: F32, nearness: F32) {
 pub fn waves(edit scene: Sketch, coat: Coat, level: F32, height: F32, tone: F32, nearness: F32) {
   shift = scene.between(-16, 0)
   swell = List.filled_by(18, k => {
-    vec2(
-      F32(k) * 11 + shift + scene.within(2),
-      level - F32(k % 2) * height * scene.between(1.3, 2.4),
-    )
+    x = F32(k) * 11 + shift + scene.within(2)
+    vec2(x, level - F32(k % 2) * height * scene.between(1.3, 2.4))
   })
 
   land.slope(edit scene, coat, swell, 26, tone, nearness)
@@ -30,13 +28,8 @@ pub fn waves(edit scene: Sketch, coat: Coat, level: F32, height: F32, tone: F32,
     crest = vec2(swell[k].x, level + (swell[k].y - level) * 0.75)
     (from, to) = (crest + vec2(-9, height * 0.75), crest + vec2(4, height * 0.1))
     foam = Style { tone: 0, nearness: nearness + 0.01 }
-    scene.add(
-      :leaf,
-      shapes.curve(from, crest - vec2(1, height * 0.25), to, vec3(0.01, 0.2, 0.1) * height, foam),
-    )
-    scene.add(:leaf, shapes.line(crest, to + vec2(2, 1), height * 0.3, height * 0.6, Style {
-      ..foam,
-      brush: :sponge,
-    }))
+    (via, spray) = (crest - vec2(1, height * 0.25), Style { ..foam, brush: :sponge })
+    scene.add(:leaf, shapes.curve(from, via, to, vec3(0.01, 0.2, 0.1) * height, foam))
+    scene.add(:leaf, shapes.line(crest, to + vec2(2, 1), height * 0.3, height * 0.6, spray))
   }
 }

@@ -1,7 +1,7 @@
 // Scenes of the mountains, the desert and the coast.
 import shading { Vec2, Vec3, direction, sin, vec2, vec3 }
 import ../art/shapes
-import ../art/sketch { Sketch }
+import ../art/sketch { Coat, Sketch }
 import ../figures/anatomy { Anatomy }
 import ../figures/figure { Figure }
 import ../figures/portrait { Sitting }
@@ -22,15 +22,10 @@ fn cliff(edit scene: Sketch) {
     top = vec2(x, 20 + tier * 24 + max(100 - x, 0) * 0.8 + scene.within(3 + tier * 7))
     rock = Style { tone: scene.between(0.24, 0.42) + tier * 0.06, shade: 0.14, nearness: -5 }
     scene.add(:earth, shapes.line(top, vec2(x, 82), 3, 3.6, rock))
-    if k < 22 {
-      scene.add_all(
-        :leaf,
-        plants.marks(:conifer, edit scene.chance, top, 9 + F32(k * 5 % 9), Style {
-          tone: 0.66,
-          nearness: -5.5,
-        }),
-      )
-    }
+    if tier > 0 { continue }
+    needles = Style { tone: 0.66, nearness: -5.5 }
+    fir = plants.marks(:conifer, edit scene.chance, top, 9 + F32(k * 5 % 9), needles)
+    scene.add_all(:leaf, fir)
   }
 }
 
@@ -66,26 +61,16 @@ pub fn dunes(edit scene: Sketch, body: Anatomy) {
   }
 
   for row in 0..5 {
-    crest = List.filled_by(
-      9,
-      k => vec2(F32(k) * 22, 57 + F32(row) * 9.5 + sin(F32(k) * 1.3 + F32(row) * 2.3) * 4.5),
-    )
-    land.slope(
-      edit scene,
-      if row % 2 == 0 { :earth } else { :air },
-      crest,
-      34,
-      0.4 + F32(row) * 0.05,
-      F32(row) - 6,
-    )
+    (level, phase) = (57 + F32(row) * 9.5, F32(row) * 2.3)
+    crest = List.filled_by(9, k => vec2(F32(k) * 22, level + sin(F32(k) * 1.3 + phase) * 4.5))
+    coat: Coat = if row % 2 == 0 { :earth } else { :air }
+    land.slope(edit scene, coat, crest, 34, 0.4 + F32(row) * 0.05, F32(row) - 6)
   }
 
+  trodden = Style { tone: 0.7, nearness: -1 }
   for k in 0..14 {
     footprint = vec2(12 + F32(k) * 5.5, 90 - F32(k) * 0.3 + F32(k % 2) * 1.6)
-    scene.add(:earth, shapes.sweep(footprint, footprint + vec2(3, 0), 0, 0.5, Style {
-      tone: 0.7,
-      nearness: -1,
-    }))
+    scene.add(:earth, shapes.sweep(footprint, footprint + vec2(3, 0), 0, 0.5, trodden))
   }
 
   land.boulders(edit scene, 6, 99, 4, 2)
@@ -108,46 +93,45 @@ pub fn rivals(edit scene: Sketch, body: Anatomy) {
   sky.cloud(edit scene, vec2(120, 15), 12)
 }
 
+const crater = vec2(48, 27)
+
 pub fn volcano(edit scene: Sketch, body: Anatomy) {
   company.afar(edit scene, body, vec2(36, 80), 0.26)
-  crater = vec2(48, 27)
   cone = [
     vec2(-50, 42), vec2(-18, 24), vec2(-6, -1), vec2(0, 1), vec2(6, -1), vec2(22, 28), vec2(84, 46),
   ]
   land.slope(edit scene, :earth, cone.map(point => crater + point), 76, 0.86, -6)
   land.plain(edit scene, 73)
-  for k in 0..16 {
-    drift = F32(k)
-    at = crater
-      + vec2(drift * drift * 0.42 + scene.within(3), -5 - drift.sqrt() * 5.6 + scene.within(3))
-    ash = Style { tone: scene.between(0.65, 0.95) - drift * 0.02, shade: -0.14, nearness: -7 }
-    scene.add(:earth, shapes.dab(at, 4 + drift * 0.55, ash))
-  }
+  plume(edit scene)
+  lava(edit scene)
+  land.boulders(edit scene, 12, 98, 6, 3)
+  sky.wash(edit scene, :air, 0.6, 0.2)
+}
 
+fn plume(edit scene: Sketch) {
+  for k in 0..16 {
+    age = F32(k)
+    drift = vec2(age * age * 0.42 + scene.within(3), -5 - age.sqrt() * 5.6 + scene.within(3))
+    ash = Style { tone: scene.between(0.65, 0.95) - age * 0.02, shade: -0.14, nearness: -7 }
+    scene.add(:earth, shapes.dab(crater + drift, 4 + age * 0.55, ash))
+  }
+}
+
+// Some of it runs down the mountain, and some is thrown into the air.
+fn lava(edit scene: Sketch) {
+  molten = Style { nearness: -5.5 }
   for k in 0..6 {
     (side, fall) = (F32(k) - 2.5, scene.between(18, 42))
-    (via, to) =
-      (crater + vec2(side * 2 + scene.within(3), fall * 0.6), crater + vec2(side * 0.27, 1) * fall)
-    scene.add(
-      :accent,
-      shapes.curve(crater + vec2(side * 1.5, 1.5), via, to, vec3(1.3, 0.8, 0.1), Style {
-        nearness: -5.5,
-      }),
-    )
+    (from, to) = (crater + vec2(side, 1) * 1.5, crater + vec2(side * 0.27, 1) * fall)
+    via = crater + vec2(side * 2 + scene.within(3), fall * 0.6)
+    scene.add(:accent, shapes.curve(from, via, to, vec3(1.3, 0.8, 0.1), molten))
   }
 
   for _ in 0..26 {
     thrown = vec2(scene.within(26), -scene.between(6, 24))
-    scene.add(
-      :accent,
-      shapes.sweep(crater + thrown * 0.7, crater + thrown, thrown.x * 0.008, 0.4, Style {
-        nearness: -6.5,
-      }),
-    )
+    spark = shapes.sweep(crater + thrown * 0.7, crater + thrown, thrown.x * 0.008, 0.4, molten)
+    scene.add(:accent, spark)
   }
-
-  land.boulders(edit scene, 12, 98, 6, 3)
-  sky.wash(edit scene, :air, 0.6, 0.2)
 }
 
 pub fn shore(edit scene: Sketch) {

@@ -5,6 +5,7 @@ import ../art/sketch { Sketch }
 import ../figures/anatomy { Anatomy }
 import ../rules/mark { Style }
 import ../scenery/land { Planting }
+import ../scenery/plants
 import ../scenery/sky
 import ../scenery/water
 import ./company
@@ -58,25 +59,10 @@ pub fn forest(edit scene: Sketch, body: Anatomy) {
   firs = Planting { plant: :conifer, count: 22, level: 73, height: 36, tone: 0.17, nearness: -5 }
   land.grow(edit scene, firs)
   land.grow(edit scene, Planting { ..firs, count: 12, height: 24, tone: 0.3, nearness: -4.5 })
-  giants = Planting {
-    ..firs,
-    plant: :monkey_puzzle,
-    count: 6,
-    height: 62,
-    tone: 0.3,
-    nearness: -3.8,
-  }
-
+  tall = Planting { ..firs.of_kind(:monkey_puzzle, 6, 62), tone: 0.3, nearness: -3.8 }
+  giants = Planting { ..tall, count: 4, level: 80, height: 84, tone: 0.55, nearness: -1.5 }
+  land.grow(edit scene, tall)
   land.grow(edit scene, giants)
-  land.grow(edit scene, Planting {
-    ..giants,
-    count: 4,
-    level: 80,
-    height: 84,
-    tone: 0.55,
-    nearness: -1.5,
-  })
-
   land.grow(edit scene, Planting { ..bracken, count: 9 })
   land.undergrowth(edit scene, :fern, 10)
   sky.wash(edit scene, :air, 0.3, 0)
@@ -112,25 +98,12 @@ pub fn first_flowers(edit scene: Sketch, body: Anatomy) {
   land.mountains(edit scene, 70)
   land.plain(edit scene, 72)
   land.far_trees(edit scene, :broadleaf, 7, 18)
-  magnolia = Planting {
-    plant: :broadleaf,
-    count: 1,
-    level: 82,
-    height: 76,
-    tone: 0.7,
-    nearness: -1,
-    from: 30,
-    to: 36,
-  }
-
-  land.grow(edit scene, magnolia)
-  for _ in 0..26 {
-    at = vec2(33 + scene.within(20), 22 + scene.within(14))
-    scene.add(:air, shapes.dab(at, scene.between(1, 3), Style {
-      brush: :sponge,
-      tone: 0.35,
-      nearness: -0.9,
-    }))
+  bark = Style { tone: 0.7, nearness: -1 }
+  blossom = Style { brush: :sponge, tone: 0.1, nearness: -0.9 }
+  scene.add_all(:leaf, plants.marks(:broadleaf, edit scene.chance, vec2(36, 82), 76, bark))
+  for _ in 0..36 {
+    at = vec2(36, 27) + direction(scene.within(3.2)) * scene.between(4, 17)
+    scene.add(:air, shapes.dab(at, scene.between(1, 2.6), blossom))
   }
 
   for k in 0..14 {
@@ -141,12 +114,8 @@ pub fn first_flowers(edit scene: Sketch, body: Anatomy) {
 }
 
 fn flower(edit scene: Sketch, at: Vec2) {
-  scene.add(:leaf, shapes.sweep(at + vec2(scene.within(3), 14), at, 0.1, 1.6, Style {
-    brush: :comb,
-    tone: 0.92,
-    nearness: 3,
-  }))
-
+  stem = Style { brush: :comb, tone: 0.92, nearness: 3 }
+  scene.add(:leaf, shapes.sweep(at + vec2(scene.within(3), 14), at, 0.1, 1.6, stem))
   (turn, size) = (scene.within(1), scene.between(2.2, 3.6))
   for k in 0..6 {
     tip = at + direction(turn + F32(k) * 1.05) * size
