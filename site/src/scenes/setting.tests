@@ -24,3 +24,13 @@ test "the host's whole body, head and legs are among a scene's first thirty stro
     }
   }
 }
+
+test "no seed grows more plants than the pebble can pay for" (
+  setting: Setting,
+  kind: Species,
+  seed: Int,
+) {
+  var scene = Sketch(seed, 0)
+  setting.compose(edit scene, kind.anatomy())
+  expect scene.marks_in(:ochre, :ochre).size <= strata.layers(0)[0].grains
+}
