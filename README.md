@@ -32,7 +32,7 @@ The proofs are about those records, and not about pixels. These are **only teste
 - The picture shows what the records say. Tests on a GPU look for the pebble, the stones, the shadows, the river, the snow, the specks, the paint, the child and the miniature. They also check that a hundred pixels of a finished scene are exactly the same a life later.
 - The captions and the controls, and which age of the stone goes with which place on the wall.
 
-A stroke can be laid thin or thick, so one mineral gives a range from pale to dark. The pebble is drawn as if cut open, and far larger than life on the wall.
+Where two scenes meet, the later one is painted behind the frayed edge of the earlier. A stroke can be laid thin or thick, so one mineral gives a range from pale to dark. The pebble is drawn as if cut open, and far larger than life on the wall.
 
 ## The code
 

@@ -57,7 +57,7 @@ main:has(#sorry) h1 { color: inherit; }
 
 #caption { grid-area: caption; align-self: center; }
 #caption h2 { margin: 0; font: italic 400 clamp(16px, 2vw, 23px) / 1.25 var(--font-heading); }
-#caption p { margin: 3px 0 0; color: #bba98f; font-size: 14px; line-height: 1.3; font-variant-numeric: tabular-nums; }
+#caption p { margin: 3px 0 0; color: #bba98f; font-size: clamp(12px, 1.5vw, 14px); line-height: 1.3; font-variant-numeric: tabular-nums; }
 #caption button { margin: 5px 8px 0 0; }
 
 #tools { grid-area: tools; display: flex; align-items: center; gap: 4px; margin-right: 20px; }

@@ -34,7 +34,9 @@ test "specks fly, the animal is painted first, and then its land and sky" {
   let_pass(tab, 20s)
   expect count(wall_colors(tab, 74, 50, 20, 10), :ochre) > 90
   expect count(wall_colors(tab, 130, 76, 20, 20), :plaster) > 95
-  expect count(wall_colors(tab, 10, 40, 30, 40), :ochre) > 0
+
+  // Nothing has been painted just above the window yet, so any color there is a speck.
+  expect count(wall_colors(tab, 14, 60, 10, 12), :ochre) > 0
   let_pass(tab, 17s)
   expect count(wall_colors(tab, 130, 76, 20, 10), :ochre) > 90
   expect count(wall_colors(tab, 30, 21, 12, 12), :red) > 10
@@ -91,13 +93,17 @@ test "sliding back shows a finished scene exactly as it was, and the stone as it
   slide_to(tab, 80)
   finished = wall_colors(tab, 30, 0, 136, 100)
   expect count(finished, :ochre) > 30
+
+  // The tree at the end of the scene stands in the place for the next one.
+  bark = wall_color(tab, 162, 98)
+  expect brightness(bark) < 80
   tab.click("Back to now")
 
   skip_to(tab, "Who will swallow it?")
   tab.click("Allosaurus")
   skip_to(tab, "Allosaurus: A cough by the river")
   slide_to(tab, 80)
-  expect wall_colors(tab, 30, 0, 136, 100) == finished
+  expect wall_colors(tab, 30, 0, 136, 100) == finished and wall_color(tab, 162, 98) == bark
   expect title(tab) == "Diplodocus: The fern plain" and spent(tab) == 400
   young = middle_of_window(tab)
 
