@@ -1,7 +1,7 @@
 import test_tabs { BrowserTab, TestColor, css, open_tab, wait }
 import ./looking {
-  brightness, colors_of, count, detail, let_pass, open_world, skip_to, title, wall_color,
-  wall_colors,
+  brightness, colors_of, count, detail, let_pass, open_world, skip_to, skip_to_choice, title,
+  wall_color, wall_colors,
 }
 
 with test_tabs
@@ -61,6 +61,40 @@ test "seasons pass, three animals come by, and the one that's touched is painted
 
   let_pass(tab, 21s)
   expect count(wall_colors(tab, 74, 50, 20, 10), :green) > 90
+}
+
+test "shadows and clouds show the plates, sail, crest and frills that tell their species" {
+  set_time_limit(10m)
+  tab = open_world()
+  for name in ["Stegosaurus", "Spinosaurus"] {
+    skip_to(tab, "Who will swallow it?")
+    tab.click(name)
+  }
+
+  skip_to_choice(tab)
+  (frill, crest) = (wall_color(tab, 38.7, 55.3), wall_color(tab, 81.7, 44.5))
+  expect brightness(frill) < 110 and brightness(crest) < 110
+  tab.click("Parasaurolophus")
+
+  // The Triceratops's frill as it passes, stoops and stands, and then in paint at the same place.
+  skip_to_choice(tab)
+  expect brightness(wall_color(tab, 81.8, 53.9)) < 110
+  tab.click("Triceratops")
+  let_pass(tab, 7.5s)
+  expect brightness(wall_color(tab, 110.5, 62.7)) < 110
+  let_pass(tab, 8.5s)
+  expect wall_colors(tab, 104, 46, 4, 4).all(color => brightness(color) < 110)
+  let_pass(tab, 6s)
+  expect count(wall_colors(tab, 104, 46, 4, 4), :violet) == 100
+
+  skip_to(tab, "This is what the pebble paid for")
+  expect spent(tab) == 16_800
+  slide_to(tab, 3280)
+  for (x, y) in [(61.2, 19.0), (77.0, 30.0), (99.0, 8.6), (116.7, 25.0)] {
+    // The animals are pale green, where the sky is blue and the plaster is cream.
+    cloud = wall_color(tab, x, y)
+    expect cloud.g > cloud.r > cloud.b + 10
+  }
 }
 
 test "a pause stops the wear, and a shake quickens it" {

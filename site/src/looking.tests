@@ -33,6 +33,14 @@ pub fn skip_to(tab: BrowserTab, wanted: Str) {
   let_pass(tab, 1s)
 }
 
+// Hurries on to the next choice, and stops just after the passing shadows have come into view.
+pub fn skip_to_choice(tab: BrowserTab) {
+  skip_to(tab, "Spring comes to the river")
+  tab.set_gpu_drawing(false)
+  expect becomes_true(10s, () => title(tab) == "Who will swallow it?")
+  let_pass(tab, 1s)
+}
+
 // A hundred colors, from a grid over a rectangle of the picture.
 pub fn colors_in(tab: BrowserTab, left: F64, top: F64, width: F64, height: F64) -> List<TestColor> {
   List.filled_by(100, k => {
