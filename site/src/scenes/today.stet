@@ -18,9 +18,7 @@ pub const stance = Pose { lift: 1 }
 // The animals that carried the pebble go by overhead, as clouds.
 pub fn compose(edit scene: Sketch, carriers: [Species]) {
   child.paint(edit scene, stance, place)
-  for k, kind in carriers {
-    remember(edit scene, kind, vec2(44 + F32(k) * 17, 49 - F32(k) * 3.4 - F32(k % 2) * 14))
-  }
+  for life, kind in carriers { remember(edit scene, kind, cloud_of(life)) }
 
   land.slope(edit scene, :leaf, land.skyline(edit scene, 62, 14, 11), 40, 0.36, -6)
   land.slope(edit scene, :earth, land.skyline(edit scene, 83, 4, 7), 44, 0.3, -2)
@@ -34,9 +32,14 @@ pub fn compose(edit scene: Sketch, carriers: [Species]) {
   sparkle(edit scene, place.point(Host.child.hold(stance, 0)))
 }
 
-fn remember(edit scene: Sketch, kind: Species, at: Vec2) {
-  sky.cloud(edit scene, at + vec2(-1, 3), 11)
-  (cloud, style) = (Placement { at, scale: 0.26, angle: -0.1 }, Style { tone: 0, nearness: -7 })
+fn cloud_of(life: Int) -> Placement {
+  at = vec2(44 + F32(life) * 17, 49 - F32(life) * 3.4 - F32(life % 2) * 14)
+  Placement { at, scale: 0.26, angle: -0.1 }
+}
+
+fn remember(edit scene: Sketch, kind: Species, cloud: Placement) {
+  sky.cloud(edit scene, cloud.at + vec2(-1, 3), 11)
+  style = Style { tone: 0, nearness: -7 }
   for mark in Figure(kind.anatomy(), Pose {}).silhouette() {
     if mark.length() + mark.radii.x < 3.6 { continue }
     scene.add(:leaf, cloud.mark(Mark { ..mark, radii: mark.radii + 0.3, style }))

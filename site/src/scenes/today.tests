@@ -1,3 +1,4 @@
+import ../figures/outlines
 import ../rules/strata
 
 test "the pebble's heart can pay for the last scene, whichever animals it remembers" {
@@ -6,4 +7,13 @@ test "the pebble's heart can pay for the last scene, whichever animals it rememb
   for layer in strata.layers(strata.last_scene) {
     expect scene.marks_in(layer.pigment, :heart).size <= layer.grains
   }
+}
+
+test "a cloud is in one piece, and lacks only the fine parts of the animal's portrait" {
+  kind = each(Species.all)
+  var scene = Sketch(1, strata.last_scene)
+  remember(edit scene, kind, cloud_of(0))
+  cloud = scene.marks_in(:malachite, :heart)
+  expect outlines.first_lost(outlines.portrait_of(kind, Pose {}), cloud, cloud_of(0)) == none
+  expect outlines.is_one_piece(cloud)
 }
