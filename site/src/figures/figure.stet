@@ -46,7 +46,7 @@ pub fn Figure.new(body: Anatomy, pose: Pose) -> Figure {
 }
 
 pub fn Figure.silhouette(self) -> List<Mark> {
-  @spine + @head + @near_limbs + @far_limbs + @horns + @crests
+  @spine + @head + @near_limbs + @far_limbs + @horns + @frills + @crests
 }
 
 // Where a knot goes as the body tips forward, sinks, and bobs with each step.
