@@ -1,5 +1,5 @@
 // Helpers for the tests that compare one picture of an animal with another.
-import shading { Vec2 }
+import shading { Vec2, vec2 }
 import ../art/sketch { Sketch }
 import ../rules/mark { Mark }
 import ./figure { Figure }
@@ -9,10 +9,11 @@ import ./species { Species }
 
 pub data Disc { at: Vec2, radius: F32 }
 
-// The area that marks cover, as a row of discs along each.
+// The area that marks cover, as a row of discs along each. A flat brush hangs below its curve.
 pub fn discs(marks: [Mark]) -> List<Disc> {
   marks.flat_map(mark => List.filled_by(11, k => {
-    Disc { at: mark.point(F32(k) / 10), radius: mark.radius(F32(k) / 10) }
+    (at, radius) = (mark.point(F32(k) / 10), mark.radius(F32(k) / 10))
+    Disc { at: if mark.style.brush == :flat { at + vec2(0, radius) } else { at }, radius }
   }))
 }
 

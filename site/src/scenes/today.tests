@@ -26,3 +26,30 @@ test "the Ankylosaurus's club isn't hidden by the cloud beside it" {
   banks = discs(scene.marks_in(:turquoise, :heart).filter(mark => mark.style.brush == :round))
   expect not discs(club).any(disc => disc.touches(banks))
 }
+
+type Pick = Int where 0 <= it < 3
+
+test "whoever was chosen, each cloud stands clear against the sky from its legs up" (
+  picks: (Pick, Pick, Pick, Pick),
+  seed: Int,
+) {
+  var carriers: List<Species> = [:diplodocus], scene = Sketch(seed, strata.last_scene)
+  for k, pick in [picks.0, picks.1, picks.2, picks.3] {
+    carriers.push(itinerary.passersby(strata.Band.all[k + 1])[pick])
+  }
+
+  compose(edit scene, carriers)
+  solid = scene.planned.map(plan => plan.mark).filter(mark => mark.style.brush != :wash)
+  for life, kind in carriers {
+    (cloud, animal) = (cloud_of(life), Figure(kind.anatomy(), Pose {}))
+    own = cloud.marks(animal.silhouette()).map(mark => mark.from)
+    others = discs(solid.filter(mark => not own.has(mark.from)))
+
+    // The billows that it stands in may reach its belly.
+    around = others.filter(disc => (disc.at - cloud.at).length() > 4)
+    body = animal.spine + animal.head + animal.horns + animal.frills + animal.crests
+    for disc in discs(cloud.marks(body)) {
+      expect disc.at.y > disc.radius and not disc.touches(around)
+    }
+  }
+}
