@@ -90,7 +90,7 @@ test "shadows and clouds show the plates, sail, crest and frills that tell their
   skip_to(tab, "This is what the pebble paid for")
   expect spent(tab) == 16_800
   slide_to(tab, 3280)
-  for (x, y) in [(61.2, 19.0), (77.0, 30.0), (99.0, 8.6), (116.7, 25.0)] {
+  for (x, y) in [(58.2, 11.4), (79.0, 33.8), (94.0, 4.8), (123.7, 23.6)] {
     // The animals are pale green, where the sky is blue and the plaster is cream.
     cloud = wall_color(tab, x, y)
     expect cloud.g > cloud.r > cloud.b + 10

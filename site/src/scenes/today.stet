@@ -32,8 +32,9 @@ pub fn compose(edit scene: Sketch, carriers: [Species]) {
   sparkle(edit scene, place.point(Host.child.hold(stance, 0)))
 }
 
+// The clouds keep far enough apart that none hides another's head or tail.
 fn cloud_of(life: Int) -> Placement {
-  at = vec2(44 + F32(life) * 17, 49 - F32(life) * 3.4 - F32(life % 2) * 14)
+  at = [vec2(40, 49), vec2(58, 24), vec2(80, 46), vec2(90, 21), vec2(119, 34)][life]
   Placement { at, scale: 0.26, angle: -0.1 }
 }
 

@@ -29,7 +29,7 @@ test "the Ankylosaurus's club isn't hidden by the cloud beside it" {
 
 type Pick = Int where 0 <= it < 3
 
-test "whoever was chosen, each cloud stands clear against the sky from its legs up" (
+test "whoever was chosen, the scene is paid for, and each cloud stands clear against the sky" (
   picks: (Pick, Pick, Pick, Pick),
   seed: Int,
 ) {
@@ -39,6 +39,10 @@ test "whoever was chosen, each cloud stands clear against the sky from its legs 
   }
 
   compose(edit scene, carriers)
+  for layer in strata.layers(strata.last_scene) {
+    expect scene.marks_in(layer.pigment, :heart).size <= layer.grains
+  }
+
   solid = scene.planned.map(plan => plan.mark).filter(mark => mark.style.brush != :wash)
   for life, kind in carriers {
     (cloud, animal) = (cloud_of(life), Figure(kind.anatomy(), Pose {}))
