@@ -1,3 +1,4 @@
+import shading { vec2 }
 import test_tabs { BrowserTab, TestColor, css, open_tab, wait }
 import ./looking {
   brightness, colors_of, count, detail, let_pass, open_world, skip_to, skip_to_choice, title,
@@ -218,6 +219,54 @@ test "a child pockets the tiny stone, and the whole mural has a color for each l
   expect title(tab) == "A jagged pebble lies by a river" and spent(tab) == 0
   expect count(wall_colors(tab, 40, 88, 60, 10), :ochre) == 0
 }
+
+test "the stone is the same size beside the whole mural as it is by the river" {
+  set_time_limit(8m)
+  tab = open_world()
+  skip_to(tab, "Who will swallow it?")
+  tab.press("p")
+  by_the_river = span_in_window(tab, is_malachite)
+  tab.press("w")
+  let_pass(tab, 1s)
+  expect by_the_river > 60 and (span_in_window(tab, is_malachite) - by_the_river).abs() < 3
+}
+
+test "the core keeps its size at the end, and the young stone just fills its dotted outline" {
+  set_time_limit(10m)
+  tab = open_world()
+  young = span_in_window(tab, is_ochre)
+  skip_to(tab, "A child comes down to the water")
+  skip_to(tab, "She puts it in her pocket")
+  core = span_in_window(tab, is_core)
+  expect young > 80 and core > 12
+
+  skip_to(tab, "This is what the pebble paid for")
+  expect (span_in_window(tab, is_core) - core).abs() < 3
+  dotted = span_in_window(tab, color => brightness(color) > 90)
+  slide_to(tab, 0)
+  expect (span_in_window(tab, is_ochre) - young).abs() < 3 and (dotted - young).abs() < 3
+}
+
+// The greatest distance between two places of a color in the round window. That's the stone's
+// length however it's turned, if the color is its rind's. It's good to two or three pixels.
+fn span_in_window(tab: BrowserTab, is_wanted: fn(TestColor) -> Bool) -> F32 {
+  box = tab.bounding_box(css("#window"))
+  (radius, across) = (F32(box.width / 2), (box.width / 2).to_int_clamped())
+  middle = vec2(F32(box.x), F32(box.y)) + radius
+  found = List
+    .filled_by(across * across, k => vec2(F32(k % across), F32(k / across)) * 2 - radius)
+    .filter(offset => offset.length() < radius * 0.93)
+    .map(offset => middle + offset)
+    .filter(at => is_wanted(tab.color_at(css("canvas"), F64(at.x), F64(at.y))))
+  found.filter_map(from => found.map(to => (to - from).length()).max()).max()
+    else panic("that color isn't in the window")
+}
+
+fn is_ochre(color: TestColor) -> Bool { looking.hue(color) == :ochre }
+
+fn is_malachite(color: TestColor) -> Bool { color.g > max(color.r, color.b) + 20 }
+
+fn is_core(color: TestColor) -> Bool { looking.hue(color) == :red }
 
 test "the mural is still there after the GPU has been lost" {
   set_time_limit(8m)

@@ -25,3 +25,10 @@ test "whatever the viewer does, the stone never grows, and no age is shown that 
     expect not Caption(world).title.is_empty()
   }
 }
+
+test "the whole mural shows the stone as it is now, even while its host walks between scenes" {
+  var world = World(1)
+  while world.story.scene() == 0 { world.advance(0.5) }
+  world.shows_all = true
+  expect world.worn() == 800
+}
