@@ -114,13 +114,7 @@ fn Studio.draw_overview(self, edit pass: g.RenderPass, story: Story, layout: Lay
 
 fn Studio.draw_window(self, edit pass: g.RenderPass, world: World, layout: Layout) {
   pass.camera = layout.camera(layout.window.center(), layout.window_radius())
-  if world.is_looking_back() or world.story.act == :ended {
-    window.draw_specimen(edit pass, @agate, world.story.mural.pebble, world.worn())
-  } else {
-    window.draw_stones(edit pass, @noises, @agate, world.story)
-  }
-
-  window.draw_rim(edit pass)
+  window.draw(edit pass, @noises, @agate, world)
   if world.is_looking_back() { return }
 
   pass.camera = layout.wall_camera(world.gaze())

@@ -7,6 +7,7 @@ import ../rules/pebble { Pebble }
 import ../story/gizzard { Stone }
 import ../story/season { Season }
 import ../story/story { Story }
+import ../world { World }
 import ./agate { Agate, Sighting }
 import ./grain
 
@@ -21,7 +22,40 @@ const shallows = srgb(0x6cb0a8)
 const velvet = srgb(0x38344a)
 const frost = srgb(0xdcecf8)
 
-pub fn draw_stones(edit pass: g.RenderPass, noises: g.Texture, banded: Agate, story: Story) {
+pub fn draw(edit pass: g.RenderPass, noises: g.Texture, banded: Agate, world: World) {
+  seen = sighting(world)
+  if shows_specimen(world) {
+    draw_specimen(edit pass, banded, world.story.mural.pebble, seen)
+  } else {
+    draw_stones(edit pass, noises, banded, world.story, seen)
+  }
+
+  draw_rim(edit pass)
+}
+
+fn shows_specimen(world: World) -> Bool { world.is_looking_back() or world.story.act == :ended }
+
+// How the pebble appears in the window.
+fn sighting(world: World) -> Sighting {
+  // Every view has the same scale, so that the stone's size tells its age.
+  claim result.scale == gizzard.magnification
+
+  (worn, tumbling) = (world.worn(), world.story.gizzard.pebble())
+  (scale, left) = (gizzard.magnification, world.story.mural.pebble.grains.size - worn)
+  if shows_specimen(world) {
+    Sighting { at: Vec2.zero(), angle: F32(worn) * 2e-4, scale: scale * 1.5, left }
+  } else {
+    Sighting { at: tumbling.at, angle: tumbling.angle, scale, left }
+  }
+}
+
+fn draw_stones(
+  edit pass: g.RenderPass,
+  noises: g.Texture,
+  banded: Agate,
+  story: Story,
+  seen: Sighting,
+) {
   (churn, time, surroundings) = (story.gizzard.churn, story.time, story.surroundings())
   glaze(edit pass, pixel => {
     (flesh, water) = (lining(pixel, noises, churn), river(pixel, noises, time))
@@ -38,15 +72,7 @@ pub fn draw_stones(edit pass: g.RenderPass, noises: g.Texture, banded: Agate, st
     companion => Quad.square(companion.at, companion.radius * 1.3),
     (pixel, companion) => plain_stone(pixel, noises, companion),
   )
-  (stone, tumbling) = (story.mural.pebble, story.gizzard.pebble())
-  seen = Sighting {
-    at: tumbling.at,
-    angle: tumbling.angle,
-    scale: gizzard.magnification,
-    left: stone.left(),
-  }
-
-  banded.draw(edit pass, stone, seen)
+  banded.draw(edit pass, story.mural.pebble, seen)
 
   // The glass frosts over in winter, and goes dark for a moment when the pebble changes hands.
   (winter, dark) = (Season.winter.strength(story), smoothstep(1, 0, time - story.moved))
@@ -58,10 +84,8 @@ pub fn draw_stones(edit pass: g.RenderPass, noises: g.Texture, banded: Agate, st
 }
 
 // The stone by itself, enlarged, inside the outline that it began with.
-pub fn draw_specimen(edit pass: g.RenderPass, banded: Agate, stone: Pebble, worn: Int) {
+fn draw_specimen(edit pass: g.RenderPass, banded: Agate, stone: Pebble, seen: Sighting) {
   glaze(edit pass, pixel => (velvet * (1.1 - pixel.position_2d().length())).opaque())
-  (scale, left) = (gizzard.magnification * 1.5, stone.grains.size - worn)
-  seen = Sighting { at: Vec2.zero(), angle: F32(worn) * 2e-4, scale, left }
   agate.draw_first_outline(edit pass, stone, Sighting { ..seen, opacity: 0.5 })
   banded.draw(edit pass, stone, seen)
 }
@@ -79,7 +103,7 @@ inline fn glaze(edit pass: g.RenderPass, color: pure fn(g.Fragment) -> Rgba) {
   )
 }
 
-pub fn draw_rim(edit pass: g.RenderPass) {
+fn draw_rim(edit pass: g.RenderPass) {
   middle = gpu.Buffer.of([Vec2.zero()])
   pass.draw_quads(
     middle,
