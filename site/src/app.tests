@@ -186,7 +186,7 @@ fn slide_to(tab: BrowserTab, place: Int) {
 
 fn middle_of_window(tab: BrowserTab) -> List<TestColor> {
   box = tab.bounding_box(css("#window"))
-  (margin, size) = (box.width * 0.16, box.width * 0.68)
+  (margin, size) = (box.width * 0.275, box.width * 0.45)
   looking.colors_in(tab, box.x + margin, box.y + margin, size, size)
 }
 

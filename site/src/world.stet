@@ -57,9 +57,9 @@ pub fn World.slide_by(edit self, distance: F32) { @slide_to(@goal() + distance) 
 
 pub fn World.return_to_now(edit self) { @slide_to(staging.focus(@story)) }
 
-// How worn the stone in the window is.
+// How worn the stone in the window is. Only sliding back along the wall makes it younger.
 pub fn World.worn(self) -> Int {
-  if @is_looking_back() { viewpoint.worn_at(@story, @eye.place) } else { @story.mural.pebble.worn }
+  if @eye.goal is none { @story.mural.pebble.worn } else { viewpoint.worn_at(@story, @eye.place) }
 }
 
 // ## Choosing a host

@@ -43,7 +43,7 @@ fn sighting(world: World) -> Sighting {
   (worn, tumbling) = (world.worn(), world.story.gizzard.pebble())
   (scale, left) = (gizzard.magnification, world.story.mural.pebble.grains.size - worn)
   if shows_specimen(world) {
-    Sighting { at: Vec2.zero(), angle: F32(worn) * 2e-4, scale: scale * 1.5, left }
+    Sighting { at: Vec2.zero(), angle: F32(worn) * 2e-4, scale, left }
   } else {
     Sighting { at: tumbling.at, angle: tumbling.angle, scale, left }
   }
@@ -83,7 +83,7 @@ fn draw_stones(
   })
 }
 
-// The stone by itself, enlarged, inside the outline that it began with.
+// The stone by itself, inside the outline that it began with.
 fn draw_specimen(edit pass: g.RenderPass, banded: Agate, stone: Pebble, seen: Sighting) {
   glaze(edit pass, pixel => (velvet * (1.1 - pixel.position_2d().length())).opaque())
   agate.draw_first_outline(edit pass, stone, Sighting { ..seen, opacity: 0.5 })
