@@ -38,3 +38,23 @@ test "a look back shows the stone at the size that it had at that age" (
     if worn >= world.worn() { expect size_shown(world) >= size }
   }
 }
+
+// How far the stone reaches from the middle of the window. The brass rim covers all from 0.95 on.
+fn reach(world: World) -> F32 {
+  seen = sighting(world)
+  var farthest: F32 = 0
+  for k, jag in world.story.mural.pebble.jags {
+    corner = direction(F32(k) * pi / 9) / vec2(1, 1.16) * F32(pebble.radius(jag, seen.left))
+    farthest = max(farthest, (seen.at + corner.rotate(direction(seen.angle)) * seen.scale).length())
+  }
+
+  farthest
+}
+
+test "the whole young stone stays in the window all through the first life" {
+  var world = World(1)
+  while world.story.act != :parting {
+    world.advance(0.1)
+    expect reach(world) < 0.95
+  }
+}
