@@ -58,3 +58,20 @@ test "the whole young stone stays in the window all through the first life" {
     expect reach(world) < 0.95
   }
 }
+
+test "any stone fits in the window, shaken or not, and in either view" (
+  seed: Int,
+  seconds: u8,
+  is_shaken: Bool,
+) {
+  set_time_limit(5m)
+  var world = World(seed)
+  for _ in 0..=Int(seconds) * 4 {
+    if is_shaken { world.shake() }
+    world.advance(0.25)
+    expect reach(world) < 0.95
+  }
+
+  world.shows_all = true
+  expect reach(world) < 0.95
+}
