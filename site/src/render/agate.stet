@@ -44,9 +44,20 @@ fn corners(stone: Pebble, left: Int) -> gpu.Buffer<Corner> {
   }))
 }
 
-// A pixel's place on the stone, in nanometers. The stone is a little wider than it's tall.
+// The stone is a little wider than it's tall.
+const squeeze = vec2(1, 1.16)
+
+// The way from the middle of the stone to each of its corners, as it's drawn.
+pub fn Sighting.spokes(self, stone: Pebble) -> List<Vec2> {
+  List.filled_by(corner_count, k => {
+    place = direction(F32(k) * tau / corner_count) * F32(pebble.radius(stone.jags[k], @left))
+    (place / squeeze).rotate(direction(@angle)) * @scale
+  })
+}
+
+// A pixel's place on the stone, in nanometers.
 fn place_on_stone(offset: Vec2, angle: F32, scale: F32) -> Vec2 {
-  offset.rotate(direction(-angle)) * vec2(1, 1.16) / scale
+  offset.rotate(direction(-angle)) * squeeze / scale
 }
 
 // The whole part of the result is the corner before this place.

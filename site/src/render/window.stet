@@ -40,13 +40,25 @@ fn sighting(world: World) -> Sighting {
   // Every view has the same scale, so that the stone's size tells its age.
   claim result.scale == gizzard.magnification
 
-  (worn, tumbling) = (world.worn(), world.story.gizzard.pebble())
-  (scale, left) = (gizzard.magnification, world.story.mural.pebble.grains.size - worn)
+  (stone, worn, tumbling) = (world.story.mural.pebble, world.worn(), world.story.gizzard.pebble())
+  (scale, left) = (gizzard.magnification, stone.grains.size - worn)
   if shows_specimen(world) {
     Sighting { at: Vec2.zero(), angle: F32(worn) * 2e-4, scale, left }
   } else {
-    Sighting { at: tumbling.at, angle: tumbling.angle, scale, left }
+    seen = Sighting { at: tumbling.at, angle: tumbling.angle, scale, left }
+    Sighting { ..seen, at: clear_of_rim(seen.at, seen.spokes(stone)) }
   }
+}
+
+// The pebble tumbles as if it were round, so it's moved in when a corner would go under the rim.
+fn clear_of_rim(middle: Vec2, spokes: [Vec2]) -> Vec2 {
+  var at = middle
+  for spoke in spokes {
+    corner = at + spoke
+    at -= corner.normalize_or_zero() * max(corner.length() - gizzard.inner_radius, 0)
+  }
+
+  at
 }
 
 fn draw_stones(

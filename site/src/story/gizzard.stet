@@ -6,6 +6,9 @@ import ../rules/pebble { Pebble }
 // How much of the window's radius a nanometer of the pebble takes up.
 pub const magnification: F32 = 1.9e-8
 
+// The stones stay this near the middle, inside the window's rim.
+pub const inner_radius: F32 = 0.94
+
 const companion_count = 13
 
 pub data Stone {
@@ -86,7 +89,7 @@ fn Gizzard.collide(edit self, first: Int, second: Int) {
 
 fn Gizzard.keep_inside(edit self, index: Int, squeeze: F32) {
   stone = @stones[index]
-  overlap = stone.at.length() + stone.radius - 0.94
+  overlap = stone.at.length() + stone.radius - inner_radius
   if overlap <= 0 { return }
 
   outward = stone.at.normalize_or_zero()
