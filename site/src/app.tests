@@ -158,6 +158,31 @@ fn miniature(tab: BrowserTab, scene: F64) -> List<TestColor> {
   looking.colors_in(tab, box.x + box.width * scene / 21, box.y, box.width / 21, box.height)
 }
 
+test "the empty miniature shows all 20 lines, on a phone and on a laptop" {
+  set_time_limit(8m)
+  tab = open_world()
+  for (width, height) in [(390, 844), (1280, 720)] {
+    tab.resize(width, height)
+    wait(1s)
+    expect lines_in_miniature(tab).size == 20
+  }
+}
+
+// Where each dark line starts, measured in cells. The dark edges of the marker aren't lines.
+fn lines_in_miniature(tab: BrowserTab) -> List<F64> {
+  box = tab.bounding_box(css("#strip"))
+  (left, y) = (box.x.ceil(), box.y + box.height / 2)
+  row = List.filled_by(
+    (box.width - 1).to_int_clamped(),
+    x => brightness(tab.color_at(css("canvas"), left + F64(x), y)),
+  )
+  marker = row.find_where(level => level > 200) else panic("there's no marker")
+  List
+    .filled_by(row.size - 1, x => x + 1)
+    .filter(x => row[x] < 35 <= row[x - 1] and (x - marker).abs() > 5)
+    .map(x => (left + F64(x) - box.x) / box.width * 21)
+}
+
 test "dragging the wall, the wheel and the arrow keys look back, and the story waits meanwhile" {
   set_time_limit(8m)
   tab = open_world()
