@@ -168,19 +168,30 @@ test "the empty miniature shows all 20 lines, on a phone and on a laptop" {
   }
 }
 
+test "the miniature has 21 even cells on screens of many widths and densities" {
+  set_time_limit(8m)
+  tab = open_world()
+  for k in 0..16 {
+    tab.resize(320 + k * k * 3, 480, pixel_ratio: [1.0, 1.25, 2.0][k % 3])
+    wait(1s)
+    lines = lines_in_miniature(tab)
+    expect lines.size == 20
+    for index, line in lines { expect (line - F64(index + 1)).abs() < 0.1 }
+  }
+}
+
 // Where each dark line starts, measured in cells. The dark edges of the marker aren't lines.
 fn lines_in_miniature(tab: BrowserTab) -> List<F64> {
   box = tab.bounding_box(css("#strip"))
-  (left, y) = (box.x.ceil(), box.y + box.height / 2)
-  row = List.filled_by(
-    (box.width - 1).to_int_clamped(),
-    x => brightness(tab.color_at(css("canvas"), left + F64(x), y)),
-  )
+
+  // A dense screen has two pixels to each of the page's.
+  places = List.filled_by((box.width * 2).to_int_clamped() - 4, k => F64(k) / 2 + 1.25)
+  row = places.map(x => brightness(tab.color_at(css("canvas"), box.x + x, box.y + box.height / 2)))
   marker = row.find_where(level => level > 200) else panic("there's no marker")
   List
-    .filled_by(row.size - 1, x => x + 1)
-    .filter(x => row[x] < 35 <= row[x - 1] and (x - marker).abs() > 5)
-    .map(x => (left + F64(x) - box.x) / box.width * 21)
+    .filled_by(row.size - 1, k => k + 1)
+    .filter(k => row[k] < 35 <= row[k - 1] and (places[k] - places[marker]).abs() > 5)
+    .map(k => places[k] / box.width * 21)
 }
 
 test "dragging the wall, the wheel and the arrow keys look back, and the story waits meanwhile" {
