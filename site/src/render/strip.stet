@@ -1,7 +1,7 @@
 // Draws the whole length of the mural in miniature, with a marker where the viewer is looking.
 import gpu
 import graphics as g
-import shading { Camera2d, Quad, Vec2, fract, smoothstep, srgb, step, transparent, vec2 }
+import shading { Camera2d, Quad, Vec2, round, smoothstep, srgb, transparent, vec2 }
 import ../art/sketch { wall_length }
 import ../layout { Area }
 import ./paint { Paint }
@@ -37,18 +37,25 @@ pub fn Strip.follow(edit self, paint: Paint, time: F32) {
   })
 }
 
-// The pass's camera has to be in the page's pixels.
-pub fn Strip.draw(self, edit pass: g.RenderPass, area: Area, place: F32) {
+// The pass's camera has to be in the page's pixels, and the canvas has `density` to each of those.
+pub fn Strip.draw(self, edit pass: g.RenderPass, area: Area, place: F32, density: F32) {
+  (left, cell) = (area.top_left.x * density, area.size.x * density * sketch.width / wall_length)
   pass.draw_quads(
     gpu.Buffer.of([area]),
     :alpha,
     box => Quad.rectangle(box.center(), box.size, 0),
     (pixel, box) => {
       painted = pixel.sample(@miniature, pixel.uv)
-      bare = unpainted * (0.4 + 0.6 * step(0.04, fract(pixel.uv.x * wall_length / sketch.width)))
+      bare = unpainted * (if is_on_line(pixel.x, left, cell) { 0.4 } else { 1 })
       color = painted.rgb() + bare.mix(plaster.lime, painted.a) * (1 - painted.a)
       gap = (pixel.uv.x - place / wall_length).abs() * box.size.x
       (color * smoothstep(1, 5, gap)).mix(marker, smoothstep(2, 1, gap)).opaque()
     },
   )
+}
+
+// The lines between cells are whole pixels of the canvas, so that none can fall between two.
+fn is_on_line(x: F32, left: F32, cell: F32) -> Bool {
+  nearest = round(left + round((x - left) / cell) * cell)
+  0 < x - nearest < max(round(cell * 0.04), 1)
 }

@@ -63,7 +63,7 @@ pub fn Studio.draw(edit self, canvas: HTMLCanvasElement, world: World, layout: L
 
     clip(edit pass, layout.whole(), layout, pixels)
     pass.camera = layout.camera(Vec2.zero(), 1)
-    @strip.draw(edit pass, layout.strip, world.eye.place)
+    @strip.draw(edit pass, layout.strip, world.eye.place, pixels.x / layout.screen.x)
     @draw_window(edit pass, world, layout)
   })
 }
