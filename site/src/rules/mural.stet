@@ -20,6 +20,11 @@ pub type Mural {
   // There's one stroke for each grain that's gone, and it has that grain's color.
   claim @strokes.size == @pebble.worn
   claim every i in 0..@strokes.size { @strokes[i].pigment == @pebble.grains[i] }
+  // The strokes are in order of scene, and none is in a scene that's still to come.
+  claim every later in 0..@strokes.size {
+    every earlier in 0..later { @strokes[earlier].scene <= @strokes[later].scene }
+  }
+  claim @open_scene >= 0 and every stroke in @strokes { 0 <= stroke.scene <= @open_scene }
 
 pub fn Mural.new(seed: Int) -> Mural { Mural { pebble: Pebble(seed) } }
 
@@ -48,9 +53,14 @@ pub fn Mural.finish_scene(edit self) {
 
 // How many grains went into the scenes before this one.
 pub fn Mural.spent_before(self, scene: Int) -> Size {
+  claim result <= @strokes.size
+  claim every i in 0..@strokes.size { (i < result) == (@strokes[i].scene < scene) }
+
   @strokes.partition_point(stroke => stroke.scene < scene)
 }
 
 pub fn Mural.strokes_of(self, scene: Int) -> [Stroke] {
+  claim identical(result, @strokes.filter(stroke => stroke.scene == scene))
+
   @strokes[@spent_before(scene)..@spent_before(scene + 1)]
 }
