@@ -7,6 +7,10 @@ import widgets/tooltips
 import ./render/studio { Studio }
 import ./controls
 import ./session
+import ./world { World }
+
+// A mural is put away only on the viewer's order. `obey` says which order that is.
+claim never uses World.new except [session.first_world, session.obey]
 
 var screen: HTMLCanvasElement? = none
 var has_gpu: Bool? = none

@@ -10,7 +10,9 @@ import ./overview
 import ./viewpoint
 import ./world { World }
 
-pub var world = World(Random.below(1_000_000))
+fn first_world() -> World { World(Random.below(1_000_000)) }
+
+pub var world = first_world()
 var pointers = gestures.Pointers()
 var flick = gestures.Flick()
 
@@ -39,6 +41,8 @@ pub const commands: List<Command<Order>> = [
 ]
 
 pub fn obey(order: Order) {
+  claim before World.new(_) { order == :begin_again }
+
   match order {
     :pause => @world.is_paused = not @world.is_paused
     :hurry => @world.is_hurried = not @world.is_hurried

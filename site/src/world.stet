@@ -18,6 +18,10 @@ pub type World {
   shaken: F32 = 0,
   unspent: F32 = step_seconds / 2,
 }
+  // Nothing that's done to a world starts its story again, or takes back any paint.
+  claim every method {
+    @story.mural.continues(old @story.mural) and @story.seed == old @story.seed
+  }
 
 pub fn World.new(seed: Int) -> World { World { story: Story(seed) } }
 

@@ -3,7 +3,7 @@
 import shading { Vec2 }
 import ./mark { Mark }
 import ./pebble { Pebble }
-import ./strata { Pigment }
+import ./strata { Pigment, SceneId }
 
 // When a speck was knocked off, and where in the round window.
 pub data Knock { time: F32, at: Vec2 }
@@ -25,6 +25,38 @@ pub type Mural {
     every earlier in 0..later { @strokes[earlier].scene <= @strokes[later].scene }
   }
   claim @open_scene >= 0 and every stroke in @strokes { 0 <= stroke.scene <= @open_scene }
+  claim every method { @continues(old self) }
+
+// Whether this is the same mural, later on. It has the same pebble and all the earlier strokes, and
+// none of its newer ones is in a scene that was finished.
+pub spec fn Mural.continues(self, earlier: Mural) -> Bool {
+  @pebble.grains == earlier.pebble.grains
+    and @pebble.jags == earlier.pebble.jags
+    and @open_scene >= earlier.open_scene
+    and @strokes.size >= earlier.strokes.size
+    and (every i in 0..earlier.strokes.size { identical(@strokes[i], earlier.strokes[i]) })
+    and (every i in earlier.strokes.size..@strokes.size { @strokes[i].scene >= earlier.open_scene })
+}
+
+// So what's true of one change is true of any number of them.
+pub proof fn keeps_continuing(first: Mural, second: Mural, third: Mural) {
+  claim if second.continues(first) and third.continues(second) { third.continues(first) }
+}
+
+// What a viewer must never see: a finished scene that has changed, or a stone that has grown.
+pub proof fn nothing_is_undone(earlier: Mural, later: Mural, scene: SceneId) {
+  require later.continues(earlier)
+  claim if scene < earlier.open_scene {
+    identical(later.strokes_of(scene), earlier.strokes_of(scene))
+  }
+
+  claim later.pebble.left() <= earlier.pebble.left()
+
+  if scene < earlier.open_scene {
+    prove later.spent_before(scene) == earlier.spent_before(scene)
+    prove later.spent_before(scene + 1) == earlier.spent_before(scene + 1)
+  }
+}
 
 pub fn Mural.new(seed: Int) -> Mural { Mural { pebble: Pebble(seed) } }
 

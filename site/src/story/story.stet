@@ -43,6 +43,8 @@ pub type Story {
   pub readonly time: F32 = 0,
   pub readonly moved: F32 = -1,
 }
+  // A story keeps the pebble and the mural that it began with.
+  claim every method { @mural.continues(old @mural) and @seed == old @seed }
 
 pub fn Story.new(seed: Int) -> Story {
   mural = Mural(seed)
