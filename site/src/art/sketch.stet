@@ -56,6 +56,8 @@ pub fn Sketch.marks_in(self, pigment: Pigment, band: Band) -> List<Mark> {
 // One mark for each grain of the scene's layers, in the order that they'll wear away. So the sky
 // waits for the pale vein, and the sun for the bright one. Spare grains go to retouching.
 pub fn Sketch.fit(edit self, scene: SceneId) -> List<Mark> {
+  claim result.size == strata.grains_per_scene
+
   var fitted = List<Mark>()
   for layer in strata.layers(scene) {
     marks = @marks_in(layer.pigment, strata.band_of(scene))

@@ -2,6 +2,7 @@
 // two other minerals, as an agate does. All of this is laid down before the story starts.
 
 pub const scenes_per_life = 4
+pub const grains_per_scene = 800
 
 // There are five lives, and then one scene for the child.
 pub const last_scene = 5 * scenes_per_life
@@ -45,6 +46,8 @@ pub data Layer { pigment: Pigment, grains: Size }
 
 // The layers that pay for one scene, from the outside in.
 pub fn layers(scene: SceneId) -> List<Layer> {
+  claim result.sum(ring => ring.grains) == grains_per_scene
+
   band = band_of(scene)
   veins: List<Layer> = [layer(band.air, 130), layer(band.accent, 70)]
   if band != :heart { return [layer(band.main, 600)] + veins }
@@ -57,8 +60,12 @@ fn layer(pigment: Pigment, grains: Size) -> Layer { Layer { pigment, grains } }
 
 // Every grain that can be worn off, from the outside in.
 pub fn grains() -> List<Pigment> {
+  claim result.size == (last_scene + 1) * grains_per_scene
+
   var all = List<Pigment>()
   for scene in 0..=last_scene {
+    invariant all.size == scene * grains_per_scene
+
     for ring in layers(scene) { all.grow_by(ring.grains, ring.pigment) }
   }
 

@@ -8,13 +8,30 @@ const first_broad_strokes = 32
 
 // `strain` is the grinding that hasn't yet knocked anything off, in seconds.
 pub type Painter { marks: List<Mark>, done: Size = 0, strain: F32 = 0 }
+  claim @done <= @marks.size
 
 pub fn Painter.new(take marks: List<Mark>) -> Painter { Painter { marks } }
+
+// How many marks are still to be painted.
+pub spec fn Painter.waiting(self) -> Int { @marks.size - @done }
 
 pub fn Painter.is_done(self) -> Bool { @done >= @marks.size }
 
 // Specks come off only while the pebble is touching something, and from the place that it touches.
 pub fn Painter.grind(edit self, edit mural: Mural, effort: F32, contact: Vec2?, time: F32) {
+  proved require @waiting() <= mural.pebble.left()
+  claim mural.continues(old mural) and mural.open_scene == old mural.open_scene
+  claim every i in old mural.strokes.size..mural.strokes.size {
+    mural.strokes[i].scene == mural.open_scene
+  }
+
+  // Each mark is painted once, in its turn.
+  claim identical(@marks, old @marks)
+  claim mural.strokes.size - old mural.strokes.size == @done - old @done
+  claim every k in old @done..@done {
+    identical(mural.strokes[old mural.strokes.size + k - old @done].mark, @marks[k])
+  }
+
   @strain = min(@strain + effort, 0.4)
   at = contact else return
   while @marks.get(@done) is some(mark) and @strain >= @effort_for(mark) {

@@ -4,12 +4,13 @@ import ../chance { Chance }
 import ../figures/host { Host }
 import ../figures/species { Species }
 import ../rules/mural { Mural }
-import ../rules/strata { SceneId }
+import ../rules/strata { SceneId, grains_per_scene }
 import ../scenes/setting { Setting }
 import ../scenes/today
 import ./gizzard { Gizzard }
 import ./itinerary
 import ./painter { Painter }
+import ../rules/mark { Mark }
 
 // What's round the pebble.
 pub type Surroundings = river | gizzard | mittens
@@ -45,6 +46,15 @@ pub type Story {
 }
   // A story keeps the pebble and the mural that it began with.
   claim every method { @mural.continues(old @mural) and @seed == old @seed }
+  // Each scene is paid for by its own layers, and isn't finished until they're all spent.
+  claim every i in 0..@mural.strokes.size { @mural.strokes[i].scene == i / grains_per_scene }
+  claim @mural.strokes.size + @painter.waiting()
+    == (@mural.open_scene + (if @act is :painting | :drying { 1 } else { 0 })) * grains_per_scene
+  claim @painter.waiting() <= (if @act == :painting { grains_per_scene } else { 0 })
+  // The child pockets the stone when the last scene is finished, and no sooner.
+  claim @mural.open_scene <= strata.last_scene + 1
+  claim (@act is :pocketing | :ended) == (@mural.open_scene > strata.last_scene)
+  claim @mural.pebble.grains.size == (strata.last_scene + 1) * grains_per_scene
 
 pub fn Story.new(seed: Int) -> Story {
   mural = Mural(seed)
@@ -82,11 +92,14 @@ pub fn Story.progress(self) -> F32 {
 pub fn Story.choose(edit self, animal: Species) {
   if @act != :parade or not @passersby().has(animal) { return }
   @hosts.push(animal)
-  @begin(:approach)
+  @begin_next_act()
 }
 
 // `shaking` multiplies the gizzard's own vigor.
 pub fn Story.step(edit self, seconds: F32, shaking: F32 = 1) {
+  // Nothing is worn between scenes, or while the pebble lies by the river.
+  claim if old @act != :painting { @mural.pebble.worn == old @mural.pebble.worn }
+
   if @act == :ended { return }
   @time += seconds
   @elapsed += seconds
@@ -96,44 +109,76 @@ pub fn Story.step(edit self, seconds: F32, shaking: F32 = 1) {
 }
 
 fn Story.move_on(edit self) {
-  match @act {
-    :seasons => if @scene() < strata.last_scene { @begin(:parade) } else { @begin(:approach) }
-    :parade => {
-      var chance = Chance(@seed, stream: @scene())
-      @choose(@passersby()[chance.below(@passersby().size)])
-    }
-    :approach => @begin(:stoop)
-    :stoop => @begin(:rise)
-    :rise => @begin(:walk)
-    :walk => @begin_painting()
-    :painting => @begin(:drying)
-    :drying => {
-      was_last = @scene() == strata.last_scene
-      @mural.finish_scene()
-      @begin(if was_last { :pocketing } else if @is_new_life() { :parting } else { :walk })
-    }
-    :parting => @begin(:seasons)
-    :pocketing => @begin(:ended)
-    :ended => return
+  proved require @painter.is_done()
+
+  if @act == :parade {
+    var chance = Chance(@seed, stream: @scene())
+    @choose(@passersby()[chance.below(@passersby().size)])
+  } else {
+    @begin_next_act()
   }
 }
 
-fn Story.begin_painting(edit self) {
+fn Story.next_act(self) -> Act {
+  is_today = @scene() == strata.last_scene
+  match @act {
+    :seasons => if is_today { :approach } else { :parade }
+    :parade => :approach
+    :approach => :stoop
+    :stoop => :rise
+    :rise => :walk
+    :walk => :painting
+    :painting => :drying
+    :drying if is_today => :pocketing
+    :drying => if (@scene() + 1) % strata.scenes_per_life == 0 { :parting } else { :walk }
+    :parting => :seasons
+    :pocketing | :ended => :ended
+  }
+}
+
+// The marks for the open scene, in the order that they'll be painted.
+fn Story.plan(self) -> List<Mark> {
   var plan = Sketch(@seed, @scene())
   match @host_of(@scene()) {
     :animal(kind) => itinerary.setting_of(@scene(), kind).compose(edit plan, kind.anatomy())
     :child => today.compose(edit plan, @hosts)
   }
 
-  @painter = Painter(plan.fit(@scene()))
-  @begin(:painting)
+  plan.fit(@scene())
 }
 
-fn Story.begin(edit self, act: Act) {
+fn Story.begin_next_act(edit self) {
+  proved require @painter.is_done()
+
+  act = @next_act()
+  if act == :painting { @painter = Painter(@plan()) }
+  if @act == :drying { @mural.finish_scene() }
   if act.surroundings != @act.surroundings {
     @gizzard = Gizzard(@seed +% @mural.pebble.worn +% Int(act), @mural.pebble)
     @moved = @time
   }
 
   (@act, @last_act_seconds, @elapsed) = (act, @elapsed, 0)
+}
+
+// No scene is left half painted, and no paint is left over.
+pub proof fn every_scene_is_whole(story: Story, scene: SceneId) {
+  claim if scene < story.mural.open_scene { story.mural.strokes_of(scene).size == 800 }
+  claim if story.act is :pocketing | :ended {
+    story.mural.open_scene == 21 and story.mural.pebble.left() == 0
+  }
+
+  if scene < story.mural.open_scene {
+    starts_on_its_own_layers(story, scene)
+    starts_on_its_own_layers(story, scene + 1)
+  }
+}
+
+proof fn starts_on_its_own_layers(story: Story, scene: Int) {
+  require 0 <= scene <= story.mural.open_scene
+  claim story.mural.spent_before(scene) == scene * grains_per_scene
+
+  (strokes, first) = (story.mural.strokes, scene * grains_per_scene)
+  if first > 0 { prove strokes[first - 1].scene < scene }
+  if first < strokes.size { prove strokes[first].scene == scene }
 }
