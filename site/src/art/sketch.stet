@@ -46,26 +46,59 @@ pub fn pigment_for(coat: Coat, band: Band) -> Pigment {
   }
 }
 
+spec fn is_among(wanted: Mark, marks: [Mark]) -> Bool {
+  any mark in marks { identical(mark, wanted) }
+}
+
 pub fn Sketch.marks_in(self, pigment: Pigment, band: Band) -> List<Mark> {
+  claim every plan in @planned {
+    if pigment_for(plan.coat, band) == pigment { is_among(plan.mark, result) }
+  }
+
   @planned
     .filter(plan => pigment_for(plan.coat, band) == pigment)
     .sorted_by(plan => Int(plan.coat))
     .map(plan => plan.mark)
 }
 
+// Whether each of a scene's layers has a grain for every mark that waits for it.
+pub fn Sketch.is_affordable(self, scene: SceneId) -> Bool {
+  band = strata.band_of(scene)
+  strata.layers(scene).all(layer => @marks_in(layer.pigment, band).size <= layer.grains)
+}
+
 // One mark for each grain of the scene's layers, in the order that they'll wear away. So the sky
-// waits for the pale vein, and the sun for the bright one. Spare grains go to retouching.
+// waits for the pale vein, and the sun for the bright one. Spare grains go to retouching. A plan
+// that costs too much is a bug in its scene, so it's refused and not cut short.
 pub fn Sketch.fit(edit self, scene: SceneId) -> List<Mark> {
+  require @is_affordable(scene)
   claim result.size == strata.grains_per_scene
 
+  // Nothing that was planned is left out.
+  claim every plan in @planned { is_among(plan.mark, result) }
+
+  (layers, band) = (strata.layers(scene), strata.band_of(scene))
   var fitted = List<Mark>()
-  for layer in strata.layers(scene) {
-    marks = @marks_in(layer.pigment, strata.band_of(scene))
-    broad = marks.filter(mark => mark.style.brush is :flat | :wash and mark.from.x < width)
-    for k in 0..layer.grains { fitted.push(marks.get(k) else retouch(edit @chance, broad)) }
+  for depth, layer in layers {
+    invariant every plan in @planned {
+      every outer in 0..depth {
+        if layers[outer].pigment == pigment_for(plan.coat, band) { is_among(plan.mark, fitted) }
+      }
+    }
+
+    fitted += retouched(edit @chance, @marks_in(layer.pigment, band), layer.grains)
   }
 
   fitted
+}
+
+// The marks, and then as much retouching as will use up the grains.
+fn retouched(edit chance: Chance, marks: [Mark], grains: Size) -> List<Mark> {
+  proved require marks.size <= grains
+  claim result.size == grains and identical(result[..marks.size], marks)
+
+  broad = marks.filter(mark => mark.style.brush is :flat | :wash and mark.from.x < width)
+  marks + List.filled_by(grains - marks.size, _ => retouch(edit chance, broad))
 }
 
 // A short stroke over one of the broad ones, or a glint on the ground if there aren't any.

@@ -13,3 +13,33 @@ test "each mark is given a grain of the mineral that it waits for" {
   expect [sun, cloud, animal].map(mark => marks.find(mark).map(k => grains[k]))
     == [:cinnabar, :sienna, :ochre]
 }
+
+// A plan that spends every grain of a scene, with all the coats mixed up and no two marks alike.
+fn full_plan(scene: SceneId) -> Sketch {
+  var plan = Sketch(1, scene)
+  for layer in reverse strata.layers(scene) {
+    coats = Coat.all.filter(coat => pigment_for(coat, strata.band_of(scene)) == layer.pigment)
+    for k in 0..layer.grains {
+      plan.add(coats[k % coats.size], shapes.dab(vec2(F32(plan.planned.size), 0), 1, Style {}))
+    }
+  }
+
+  plan
+}
+
+test "in every scene, a plan can spend the last grain, and each mark still gets its own mineral" {
+  scene: SceneId = each(0..=strata.last_scene)
+  var plan = full_plan(scene)
+  (marks, grains) = (plan.fit(scene), strata.grains())
+  for planned in plan.planned {
+    expect marks.find(planned.mark).map(k => grains[scene * 800 + k])
+      == pigment_for(planned.coat, strata.band_of(scene))
+  }
+}
+
+test "a plan with one mark too many can't be paid for, in any coat" {
+  scene: SceneId = each(0, strata.last_scene)
+  var plan = full_plan(scene)
+  plan.add(each(Coat.all), shapes.dab(vec2(1, 1), 1, Style {}))
+  expect not plan.is_affordable(scene)
+}
