@@ -1,11 +1,14 @@
 // Helpers for the tests that compare one picture of an animal with another.
 import shading { Vec2, vec2 }
 import ../art/sketch { Sketch }
-import ../rules/mark { Mark }
+import ../rules/mark { Mark, Style }
 import ./figure { Figure }
 import ./portrait { Sitting }
 import ./pose { Placement, Pose }
 import ./species { Species }
+
+// A mark, apart from how it's painted.
+pub fn unstyled(mark: Mark) -> Mark { Mark { ..mark, style: Style {} } }
 
 pub data Disc { at: Vec2, radius: F32 }
 

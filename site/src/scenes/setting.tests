@@ -1,4 +1,6 @@
+import ../figures/outlines { unstyled }
 import ../figures/species { Species }
+import ../rules/mark { Mark }
 import ../rules/strata { Layer, SceneId }
 import ../story/itinerary
 
@@ -18,13 +20,48 @@ test "the pebble can pay for every scene, whichever animal is in it" {
 test "the host's whole body, head and legs are among a scene's first thirty strokes" {
   setting = each(Setting.all)
   for kind in Species.all {
-    var scene = Sketch(1, 0)
-    setting.compose(edit scene, kind.anatomy())
-    first = scene.fit(0)[..30].map(mark => (mark.from, mark.to, mark.radii))
+    first = first_strokes(setting, kind, 30).map(unstyled)
     host = Figure(kind.anatomy(), setting.pose())
     for mark in setting.place().marks(host.spine + host.head + host.near_limbs + host.far_limbs) {
-      expect first.has((mark.from, mark.to, mark.radii))
+      expect first.has(unstyled(mark))
     }
+  }
+}
+
+// What a viewer knows a species by, with the most telling part first.
+fn telling_parts(kind: Species, host: Figure) -> List<Mark> {
+  match kind {
+    :diplodocus | :brachiosaurus => host.spine
+    :tyrannosaurus | :iguanodon => host.head + host.near_limbs + host.horns
+    :allosaurus | :parasaurolophus => host.frills
+    :triceratops | :styracosaurus => host.frills + host.horns
+    :stegosaurus => host.crests + host.horns
+    :spinosaurus => host.crests + host.frills
+    :amargasaurus | :gallimimus | :ankylosaurus => host.crests
+  }
+}
+
+fn first_strokes(setting: Setting, kind: Species, count: Size) -> List<Mark> {
+  var scene = Sketch(1, 0)
+  setting.compose(edit scene, kind.anatomy())
+  scene.fit(0)[..count]
+}
+
+test "the part that tells a species is begun within thirty strokes, and whole within forty" {
+  setting = each(Setting.all)
+  for kind in Species.all {
+    first = first_strokes(setting, kind, 40).map(unstyled)
+    parts = setting.place().marks(telling_parts(kind, Figure(kind.anatomy(), setting.pose())))
+    expect first[..30].has(unstyled(parts[0]))
+    expect parts.all(part => first.has(unstyled(part)))
+  }
+}
+
+test "after forty strokes, the host lacks only the fine parts of its finished portrait" {
+  setting = each(Setting.all)
+  for kind in Species.all {
+    finished = outlines.portrait_of(kind, setting.pose())
+    expect outlines.first_lost(finished, first_strokes(setting, kind, 40), setting.place()) == none
   }
 }
 

@@ -1,4 +1,4 @@
-import ../figures/outlines { discs }
+import ../figures/outlines { discs, unstyled }
 import ../rules/strata
 import ../story/itinerary
 
@@ -8,6 +8,13 @@ test "the pebble's heart can pay for the last scene, whichever animals it rememb
   for layer in strata.layers(strata.last_scene) {
     expect scene.marks_in(layer.pigment, :heart).size <= layer.grains
   }
+}
+
+test "the whole child is among her scene's first thirty strokes" {
+  var scene = Sketch(1, strata.last_scene)
+  compose(edit scene, Species.all[..5])
+  first = scene.fit(strata.last_scene)[..30].map(unstyled)
+  for mark in place.marks(child.silhouette(stance)) { expect first.has(unstyled(mark)) }
 }
 
 test "a cloud is in one piece, and lacks only the fine parts of the animal's portrait" {

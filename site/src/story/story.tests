@@ -1,3 +1,5 @@
+import ../figures/outlines
+import ../figures/pose { Placement }
 import ./staging
 
 pub fn play_until(edit story: Story, act: Act) {
@@ -52,4 +54,29 @@ test "whoever is chosen, every scene gets its own layers, and the child pockets 
   expect [0, 4, 8, 12, 16].map(scene => story.mural.strokes_of(scene)[0].pigment)
     == [:ochre, :malachite, :hematite, :azurite, :purpurite]
   for scene in 0..=strata.last_scene { expect story.mural.strokes_of(scene).size == 800 }
+}
+
+test "in every scene, the first forty specks fly within four seconds, and fill in the host's shadow" {
+  set_time_limit(5m)
+  choice = each(0..3)
+  var story = Story(choice)
+  for scene in 0..=strata.last_scene {
+    if scene is 4 | 8 | 12 | 16 {
+      play_until(edit story, :parade)
+      story.choose(story.passersby()[choice])
+    }
+
+    play_until(edit story, :painting)
+    (start, shadow) = (story.time, staging.actors(story)[0].silhouette())
+    play_until(edit story, :drying)
+    first = story.mural.strokes_of(scene)[..40]
+    expect first.all(stroke => stroke.knock.time - start < 4)
+
+    within_scene = Placement { at: staging.corner_of(scene) * -1 }
+    expect outlines.first_lost(shadow, first.map(stroke => stroke.mark), within_scene) == none
+  }
+
+  // The specks that are still in the air are found by a search that relies on this.
+  knocks = story.mural.strokes.map(stroke => stroke.knock.time)
+  expect every k in 1..knocks.size { knocks[k - 1] <= knocks[k] }
 }
