@@ -90,15 +90,25 @@ fn Studio.draw_wall(
   day = Daylight(story)
   pass.fill(pixel => plaster.color(pixel, @noises, shade, day))
   @paint.draw(edit pass, story.time, pixel_size)
-  if staging.pebble(story) is some(seen) {
-    (stone, scale) = (story.mural.pebble, pebble_scale)
-    @agate.draw(edit pass, stone, Sighting {
-      at: seen.at,
-      angle: seen.angle,
-      scale,
-      left: stone.left(),
-      opacity: seen.opacity,
-    })
+  if sighting_on_wall(story) is some(seen) { @agate.draw(edit pass, story.mural.pebble, seen) }
+}
+
+// How the pebble appears on the wall, if it's in sight.
+fn sighting_on_wall(story: Story) -> Sighting? {
+  // Wherever it is, and whoever holds it, it has one scale and its present age.
+  claim if result is some(seen) {
+    seen.scale == pebble_scale and seen.left == story.mural.pebble.left()
+  }
+
+  claim if story.act.surroundings == :river { result is not none }
+
+  glimpse = try staging.pebble(story)
+  Sighting {
+    at: glimpse.at,
+    angle: glimpse.angle,
+    scale: pebble_scale,
+    left: story.mural.pebble.left(),
+    opacity: glimpse.opacity,
   }
 }
 

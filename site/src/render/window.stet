@@ -40,6 +40,10 @@ fn sighting(world: World) -> Sighting {
   // Every view has the same scale, so that the stone's size tells its age.
   claim result.scale == gizzard.magnification
 
+  // Only sliding back changes its age, and never to one that hasn't come.
+  claim if world.eye.goal is none { result.left == world.story.mural.pebble.left() }
+  claim world.story.mural.pebble.left() <= result.left <= world.story.mural.pebble.grains.size
+
   (stone, worn, tumbling) = (world.story.mural.pebble, world.worn(), world.story.gizzard.pebble())
   (scale, left) = (gizzard.magnification, stone.grains.size - worn)
   if shows_specimen(world) {
