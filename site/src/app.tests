@@ -1,7 +1,7 @@
 import shading { vec2 }
 import test_tabs { BrowserTab, TestColor, css, open_tab, wait }
 import ./looking {
-  brightness, colors_of, count, detail, let_pass, open_world, skip_to, skip_to_choice, title,
+  brightness, colors_of, count, detail, let_pass, open_world, skip_to, skip_to_choice, slide_to, spent, title,
   wall_color, wall_colors,
 }
 
@@ -116,11 +116,6 @@ fn spent_in(tab: BrowserTab, time: Duration) -> Int {
   spent(tab) - before
 }
 
-fn spent(tab: BrowserTab) -> Int {
-  words = detail(tab).replace(",", "").words().list().map(word => word.to_int())
-  words[words.size - 5] else panic("the caption has no count of specks")
-}
-
 test "sliding back shows a finished scene exactly as it was, and the stone as it was then" {
   set_time_limit(8m)
   tab = open_world()
@@ -213,11 +208,6 @@ test "dragging the wall, the wheel and the arrow keys look back, and the story w
   expect title(tab) == "Diplodocus: The nesting ground"
   tab.press("escape")
   expect title(tab) == "Who will swallow it?"
-}
-
-fn slide_to(tab: BrowserTab, place: Int) {
-  tab.type("Place along the mural", "{place}")
-  let_pass(tab, 2s)
 }
 
 fn middle_of_window(tab: BrowserTab) -> List<TestColor> {

@@ -13,16 +13,21 @@ pub fn open_world() -> BrowserTab {
 }
 
 // Lets time pass, and draws only the end of it.
-pub fn let_pass(tab: BrowserTab, time: Duration) {
+pub fn let_pass(tab: BrowserTab, time: Duration, drawn: Duration = 1s) {
   tab.set_gpu_drawing(false)
-  wait(time - 1s)
+  wait(time - drawn)
   tab.set_gpu_drawing(true)
-  wait(1s)
+  wait(drawn)
 }
 
 pub fn title(tab: BrowserTab) -> Text { tab.texts(css("h2")).join("") }
 
 pub fn detail(tab: BrowserTab) -> Text { tab.texts(css("#caption p")).join("") }
+
+pub fn spent(tab: BrowserTab) -> Int {
+  words = detail(tab).replace(",", "").words().list().map(word => word.to_int())
+  words[words.size - 5] else panic("the caption has no count of specks")
+}
 
 // Hurries on until the caption has this title.
 pub fn skip_to(tab: BrowserTab, wanted: Str) {
@@ -39,6 +44,11 @@ pub fn skip_to_choice(tab: BrowserTab) {
   tab.set_gpu_drawing(false)
   expect becomes_true(10s, () => title(tab) == "Who will swallow it?")
   let_pass(tab, 1s)
+}
+
+pub fn slide_to(tab: BrowserTab, place: Int, drawn: Duration = 1s) {
+  tab.type("Place along the mural", "{place}")
+  let_pass(tab, 2s, drawn: drawn)
 }
 
 // A hundred colors, from a grid over a rectangle of the picture.

@@ -1,0 +1,113 @@
+// Tests that a finished scene stays as it is on the screen, wherever it's shown.
+import test_tabs { BrowserTab, TestColor, becomes_true, css }
+import ../looking { brightness, detail, let_pass, skip_to, slide_to }
+
+with test_tabs
+
+// Drawing is most of what these tests cost.
+const one_frame = 500ms
+
+// On a tall screen the round window is below the wall, and hides none of it. This one shows a scene
+// and 20 units on each side, with three pixels to a unit.
+fn open_tall_world() -> BrowserTab {
+  tab = looking.open_world()
+  tab.resize(600, 667)
+  tab
+}
+
+// Hurries on, and stops just before the story leaves this scene, when its last stroke has dried.
+fn skip_to_dried(tab: BrowserTab, scene: Int) {
+  tab.set_gpu_drawing(false)
+  tab.click("Hurry")
+  expect becomes_true(1m, () => has_spent(tab, scene * 800 + 650))
+  tab.click("Hurry")
+  expect becomes_true(10s, () => has_spent(tab, scene * 800 + 800))
+  let_pass(tab, 3.5s, drawn: one_frame)
+}
+
+// The caption has no count while there's a choice to make.
+fn has_spent(tab: BrowserTab, specks: Int) -> Bool {
+  not detail(tab).is_empty() and looking.spent(tab) >= specks
+}
+
+fn look_at(tab: BrowserTab, scene: Int) { slide_to(tab, scene * 160 + 80, drawn: one_frame) }
+
+data Pixel { at: Vec2, color: TestColor }
+
+fn pixel(tab: BrowserTab, at: Vec2) -> Pixel {
+  Pixel { at, color: tab.color_at(css("canvas"), F64(at.x), F64(at.y)) }
+}
+
+// Pixels that are spread evenly over an area, with no two in one row or column.
+fn scatter(tab: BrowserTab, area: Area, count: Size) -> List<Pixel> {
+  List.filled_by(count, k => {
+    within = vec2((F32(k) + 0.5) / F32(count), shading.fract(F32(k) * 0.618034))
+    pixel(tab, area.top_left + area.size * within)
+  })
+}
+
+fn changed(tab: BrowserTab, pixels: [Pixel]) -> List<(Pixel, TestColor)> {
+  pixels.map(was => (was, pixel(tab, was.at).color)).filter(((was, now)) => now != was.color)
+}
+
+// A rectangle of the scene that's in the middle of the picture.
+fn on_wall(x: F32, y: F32, width: F32, height: F32) -> Area {
+  Area { top_left: vec2(x + 20, y) * 3, size: vec2(width, height) * 3 }
+}
+
+// A scene's tree and its frayed edge stand in the place for the next scene, which shows through
+// wherever they're thin. `trunk` is solid paint there, and `dark_join` is the rest that's dark.
+data Finished { face: List<Pixel>, trunk: List<Pixel>, dark_join: List<Pixel> }
+
+fn Finished.new(tab: BrowserTab) -> Finished {
+  Finished {
+    face: scatter(tab, on_wall(0, 0, 160, 100), 800) + scatter(tab, on_wall(156, 0, 4, 100), 200),
+    trunk: scatter(tab, on_wall(161.5, 97, 1, 3), 10),
+    dark_join: scatter(tab, on_wall(160, 0, 20, 100), 300)
+      .filter(dot => brightness(dot.color) < 80),
+  }
+}
+
+fn Finished.expect_unchanged(self, tab: BrowserTab) {
+  expect changed(tab, @face + @trunk) == []
+
+  // Paint or shadow that goes behind can only darken it, since the plaster is nearly white.
+  expect changed(tab, @dark_join)
+      .filter(((was, now)) => brightness(now) > brightness(was.color) + 2)
+    == []
+}
+
+test "each scene, and its join with the next, looks at the end as it did when it dried" {
+  set_time_limit(40m)
+  tab = open_tall_world()
+  var scenes = List<Finished>()
+  for scene in 0..20 {
+    skip_to_dried(tab, scene)
+    dried = Finished(tab)
+    expect Set.of(dried.face.map(dot => dot.color)).size > 300 and dried.dark_join.size > 20
+    scenes.push(dried)
+
+    // Look again as the host's shadow walks out of it, or as winter comes to the river beside it.
+    match scene % 4 {
+      0 => let_pass(tab, 2s, drawn: 0s)
+      3 => let_pass(tab, 11s, drawn: 0s)
+      else => continue
+    }
+
+    expect scene % 4 == 0 or looking.title(tab) == "Winter comes to the river"
+    look_at(tab, scene)
+    dried.expect_unchanged(tab)
+    tab.click("Back to now")
+  }
+
+  // The child's scene has no tree, and as it dries she's holding the stone in front of it.
+  skip_to_dried(tab, 20)
+  face = Finished(tab).face.filter(dot => not on_wall(135, 44.5, 3, 3).has(dot.at))
+  scenes.push(Finished { face, trunk: [], dark_join: [] })
+
+  skip_to(tab, "This is what the pebble paid for")
+  for scene, dried in scenes {
+    look_at(tab, scene)
+    dried.expect_unchanged(tab)
+  }
+}
