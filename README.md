@@ -1,6 +1,6 @@
 # What the Pebble Paid For
 
-A banded pebble tumbles in the gizzards of five dinosaurs, one after another. Each speck that's knocked off it flies out of a round window and becomes one brushstroke, and the 16,800 of them make a mural of 21 scenes. Each life wears through one band, so each has its own color: ochre, green, red, blue and violet. Fine veins in a band pay for its skies and suns. After about twelve minutes only the core is left, and a child pockets it.
+A banded pebble tumbles in the gizzards of five dinosaurs, one after another. Each speck that's knocked off it flies out of a round window and becomes one brushstroke, and the 16,800 of them make a mural of 21 scenes. Each life wears through one band, so each has its own color: ochre, green, red, blue and violet. Fine veins in a band pay for its skies and suns. After about thirteen minutes only the core is left, and a child pockets it.
 
 The river, the seasons and the living animals are only light and shadow on the plaster. An animal gets its color when the pebble has paid for it.
 
@@ -19,24 +19,38 @@ Nothing is saved, so a reload starts with a new pebble.
 
 ## Its rules
 
-These are **proved**, the first three in site/src/rules and the last in site/src/render/window.stet:
+These are **proved**:
 
-- **All the paint comes from the pebble.** The mural has exactly one stroke for each grain that's gone, in the order that they went, and each has its grain's mineral.
-- **The stone only shrinks.** A stroke takes exactly one grain, until none is left, and changes nothing else about the stone. With fewer grains, every corner is nearer the middle. None is ever inside the core, and with no grains left they're all on it.
-- **Finished scenes stay finished.** Painting never changes or removes a stroke, and adds one only to the scene that's open. Finishing a scene opens the next.
-- **The round window has one scale.** Whatever the view, the scale that's worked out for the stone is the gizzard's. That it's drawn at that size, and at the right age, is only tested.
+- **All the paint comes from the pebble.** The mural has exactly one stroke for each grain that's gone, in the order that they went, and each has its grain's mineral (rules/mural.stet).
+- **The stone only shrinks.** A stroke takes exactly one grain, until none is left, and changes nothing else about the stone. With fewer grains, every corner is nearer the middle. None is ever inside the core, and with no grains left they're all on it (rules/pebble.stet).
+- **Finished scenes stay finished.** A finished scene keeps exactly the strokes that it had, and no grain comes back, however many changes follow. That holds for every method of Mural, Story and World, even one that's added later. The strokes are in order of scene, and the ones that are looked up for a scene are all of its own and no others (rules/mural.stet).
+- **No scene is left half painted.** Each gets the next 800 grains, and isn't finished until they're all spent. Nothing is worn between scenes or by the river, and the child pockets the stone only when all 21 are finished and it's a bare core (story/story.stet).
+- **Nothing that's planned is left out.** When a scene's plan is fitted to its grains, every mark is kept (art/sketch.stet). The painter paints the marks that it's given once each, in turn (story/painter.stet).
+- **The stone has one scale in the round window, and one on the wall.** On the wall it's always its present age. In the window, only sliding back changes its age, and never to one that hasn't come (render/window.stet and render/studio.stet).
 
-The proofs are about those records, and not about pixels. These are **only tested**:
+The proofs **stop** here:
 
-- Animals read from their first strokes. For every species in every kind of scene, the body, head and legs are all among the first thirty. That they look like their species was judged by eye.
+- They're about those records, and the scale and age that the shader is given. None is about pixels.
+- They don't say that the story moves on. One that stood still would keep them all.
+- They cover what's done to a world, while the page could still swap its world for another. It's proved to make one only in `first_world`, and on the order to begin again. Nothing proves that the first is called only as the page loads, or that only "Find another pebble" gives that order.
+
+That the pebble can pay for a plan is **checked at run time**, as each scene begins. A plan with too many marks is a panic, which stops the story. The forest with an Allosaurus has no grain to spare in its bright vein.
+
+These are **only tested**:
+
+- Animals read from their first strokes. For every species in every kind of scene, the body, head and legs are all among the first thirty, and so is the whole child. The plates, sail, frill, crest, horns or club that tell a species are begun by the thirtieth and whole by the fortieth, whose speck flies within four seconds. Only fine things such as teeth and small spines are then missing from the outline. That they look like their species was judged by eye.
+- A finished scene looks the same ever after. A thousand pixels of each of the 21, and a hundred of its miniature, are exactly the same at the end as when it dried. In the whole mural, whose rows move as it grows, a hundred pixels of each earlier scene are the same before and after each life. Each small picture looks more like its own scene than any other.
+- No scene covers the one before it. At each of the 20 joins, the foot of the tree stays exactly the same, and no dark paint gets paler.
+- The stone on the wall is drawn at its size, to within a pixel, each of the six times that it lies by the river, and looking back doesn't change that. It's no larger in the child's hand. It isn't measured as it rolls, or inside an animal.
 - An animal is the same wherever it's seen. Its shadow has the outline of its finished portrait, in one piece, in any pose. A cloud, or a young or distant animal, lacks only fine things such as teeth and small spines, and no cloud hides another.
 - The stone in the window never grows as the story goes on, and has one size at each age. It stays clear of the rim, and at first it just fills its dotted outline. Only sliding back makes it younger, so opening the whole mural leaves it as it is.
 - The empty miniature has 21 even cells, on screens from 320 to 1280 pixels wide.
-- Each scene fits in the grains that it's given, each life opens in a new color, and the story reaches the child with every grain spent. Nothing is worn while the pebble lies by the river, and only a passing animal can be chosen.
-- The picture shows what the records say. Tests on a GPU look for the pebble, the stones, the shadows, the river, the snow, the specks, the paint, the child and the miniature. They also check that a hundred pixels of a finished scene are exactly the same a life later.
+- Every layer of every scene can pay for its marks, with any host and with generated seeds, and each mark gets the mineral that it waits for.
+- Each life opens in a new color, the story reaches its end, and only a passing animal can be chosen.
+- The picture shows what the records say. Tests on a GPU look for the pebble, the stones, the shadows, the river, the snow, the specks, the paint, the child and the miniature.
 - The captions and the controls, and which age of the stone goes with which place on the wall.
 
-Where two scenes meet, the later one is painted behind the frayed edge of the earlier. A stroke can be laid thin or thick, so one mineral gives a range from pale to dark. The pebble is drawn as if cut open, and far larger than life on the wall.
+Where two scenes meet, the later one is painted behind the frayed edge of the earlier, and shows through where that's thin. The pebble crosses a finished scene as it rolls to the river, and so does the child's shadow as she leaves, but neither leaves a mark. A stroke can be laid thin or thick, so one mineral gives a range from pale to dark. The pebble is drawn as if cut open, and far larger than life on the wall.
 
 ## The code
 
@@ -51,4 +65,4 @@ It's all in site/src. Start with rules/mural.stet, and then story/story.stet.
 The page uses Stet's look, icons, tooltips, shortcuts and extra/gestures. It leaves extra/zoomable, which frames a picture of a fixed size, where this wall grows and is drawn by a camera. It leaves toasts too, since the caption has to stay and to follow the slider.
 
     stet prove --thorough
-    stet test --thorough --scripts    # takes up to ten minutes, since the GPU is simulated
+    stet test --thorough --scripts    # takes about twenty minutes, since the GPU is simulated
