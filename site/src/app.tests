@@ -1,8 +1,8 @@
 import shading { vec2 }
 import test_tabs { BrowserTab, TestColor, css, open_tab, wait }
 import ./looking {
-  brightness, colors_of, count, detail, let_pass, open_world, skip_to, skip_to_choice, slide_to, spent, title,
-  wall_color, wall_colors,
+  brightness, colors_of, count, detail, let_pass, open_world, skip_to, skip_to_choice, slide_to,
+  spent, title, wall_color, wall_colors,
 }
 
 with test_tabs

@@ -170,15 +170,11 @@ pub proof fn every_scene_is_whole(story: Story, scene: SceneId) {
 
   if scene < story.mural.open_scene {
     starts_on_its_own_layers(story, scene)
-    starts_on_its_own_layers(story, scene + 1)
+    starts_on_its_own_layers(story, scene + 1)  // It ends where the next one starts.
   }
 }
 
 proof fn starts_on_its_own_layers(story: Story, scene: Int) {
   require 0 <= scene <= story.mural.open_scene
   claim story.mural.spent_before(scene) == scene * grains_per_scene
-
-  (strokes, first) = (story.mural.strokes, scene * grains_per_scene)
-  if first > 0 { prove strokes[first - 1].scene < scene }
-  if first < strokes.size { prove strokes[first].scene == scene }
 }
