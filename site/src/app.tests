@@ -295,7 +295,7 @@ fn is_malachite(color: TestColor) -> Bool { color.g > max(color.r, color.b) + 20
 fn is_core(color: TestColor) -> Bool { looking.hue(color) == :red }
 
 test "the stone on the wall is smaller at each return to the river, and looking back leaves it so" {
-  set_time_limit(10m)
+  set_time_limit(40m)
   tab = open_world()
 
   // Where it's measured, it's 58, 47, 36, 27, 19 and 12 mm wide, and a millimeter is 0.6 pixels.

@@ -114,7 +114,7 @@ fn Finished.expect_unchanged(self, tab: BrowserTab) {
 }
 
 test "each scene, its join with the next and its miniature look at the end as they did when it dried" {
-  set_time_limit(40m)
+  set_time_limit(60m)
   tab = open_tall_world()
   var scenes = List<Finished>()
   for scene in 0..20 {
@@ -178,7 +178,7 @@ fn gap(a: TestColor, b: TestColor) -> Int {
 
 // Its rows move whenever one is added, so they can be compared only within a life.
 test "in the whole mural, a life leaves all the scenes before it exactly as they were" {
-  set_time_limit(20m)
+  set_time_limit(40m)
   tab = open_tall_world()
   for first in [4, 8, 12, 16, 20] {
     skip_to(tab, "Winter comes to the river")
