@@ -29,12 +29,16 @@ pub fn spent(tab: BrowserTab) -> Int {
   words[words.size - 5] else panic("the caption has no count of specks")
 }
 
-// Hurries on until the caption has this title.
-pub fn skip_to(tab: BrowserTab, wanted: Str) {
+// Hurries on until the caption has this title, and leaves the drawing turned off.
+pub fn hurry_to(tab: BrowserTab, wanted: Str) {
   tab.set_gpu_drawing(false)
   tab.click("Hurry")
   expect becomes_true(5m, () => title(tab) == wanted)
   tab.click("Hurry")
+}
+
+pub fn skip_to(tab: BrowserTab, wanted: Str) {
+  hurry_to(tab, wanted)
   let_pass(tab, 1s)
 }
 
