@@ -45,3 +45,42 @@ test "on a phone, a second tap on the whole mural's button closes it" {
   click_twice(tab, "See the whole mural", 0.5)
   expect tab.texts(css("#tools [aria-pressed=true]")) == []
 }
+
+const screens: List<(Int, Int)> = [(320, 568), (390, 664), (667, 331), (1280, 720)]
+
+test "on any screen, a double click that comes back to now does nothing more" {
+  set_time_limit(10m)
+  (tab, moment) = (open_world(), each(the_choice, the_end))
+  hurry_to(tab, moment)
+  tab.click("Pause")
+  for (width, height) in screens {
+    tab.resize(width, height)
+    for across in [0.1, 0.5, 0.9] {
+      look_back(tab)
+      click_twice(tab, "Back to now", across)
+      expect title(tab) == moment
+      expect tab.count(css("#tools [aria-pressed=true]")) == 1
+    }
+  }
+}
+
+test "on any screen, the three buttons stay where they are, whatever appears beside them" {
+  set_time_limit(10m)
+  tab = open_world()
+  places = toggles_on_each_screen(tab)
+  for moment in [the_choice, the_end] {
+    hurry_to(tab, moment)
+    expect toggles_on_each_screen(tab) == places
+    look_back(tab)
+    expect toggles_on_each_screen(tab) == places
+    tab.click("Back to now")
+  }
+}
+
+fn toggles_on_each_screen(tab: BrowserTab) -> List<BoundingBox> {
+  tab.set_gpu_drawing(false)
+  screens.flat_map(((width, height)) => {
+    tab.resize(width, height)
+    tab.bounding_boxes(css("#tools [aria-pressed]"))
+  })
+}

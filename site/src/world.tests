@@ -32,3 +32,27 @@ test "the whole mural shows the stone as it is now, even while its host walks be
   world.shows_all = true
   expect world.worn() == 800
 }
+
+fn at_first_choice() -> World {
+  var world = World(1)
+  while world.choices().is_empty() { world.advance(0.1) }
+  world
+}
+
+test "for half a second after coming back to now, a touch chooses nobody, and then it does" {
+  set_time_limit(2m)
+  var world = at_first_choice()
+  if each(false, true) { world.shows_all = true } else { world.slide_to(80) }
+  world.advance(1)
+  world.return_to_now()
+  shadow = staging.actors(world.story)[1].hold(1)
+  for _ in 0..=30 {
+    world.touch(shadow)
+    expect world.story.act == :parade
+    world.advance(1.0 / 60.0)
+  }
+
+  world.advance(0.25)
+  world.touch(shadow)
+  expect world.story.act == :approach
+}
