@@ -15,7 +15,7 @@ The river, the seasons and the living animals are only light and shadow on the p
 | Make the specks fly faster | Touch the round window, or press S. |
 | Pause, hurry, or see the whole mural | Use the three buttons, or press P, H or W. |
 
-Nothing is saved, so a reload starts with a new pebble.
+For a moment after you come back to now, nobody can be chosen and no new pebble can be found, so a double click does neither. Nothing is saved, so a reload starts with a new pebble.
 
 ## Its rules
 

@@ -75,5 +75,5 @@ main:has(#sorry) h1 { color: inherit; }
   #window { place-self: center; margin: 0; }
   #caption { padding: 0 12px; text-align: center; }
   #caption h2 { font-size: 19px; }
-  #tools { justify-content: center; margin: 0; }
+  #tools { justify-content: end; margin: 0 12px; }
 }

@@ -240,6 +240,7 @@ test "a child pockets the tiny stone, and the whole mural has a color for each l
   expect title(tab) == "Diplodocus: A crossing in flood"
 
   tab.click("Back to now")
+  let_pass(tab, 1.5s, drawn: 0s)
   tab.click("Find another pebble")
   let_pass(tab, 2s)
   expect title(tab) == "A jagged pebble lies by a river" and spent(tab) == 0

@@ -50,7 +50,13 @@ pub view Legend() {
     <h2 aria-live="polite">{@caption.title}</h2>
     if session.choices.is_empty() { <p>{@caption.detail}</p> }
     for animal in session.choices key animal.name {
-      <button class="small primary" on.click={session.obey(:choose(animal))}>{animal.title}</button>
+      <button
+        class="small primary"
+        disabled={not session.world.is_settled()}
+        on.click={session.obey(:choose(animal))}
+      >
+        {animal.title}
+      </button>
     }
   </div>
 }
@@ -60,7 +66,13 @@ pub view Tools() {
     if session.world.is_looking_back() {
       <button class="primary" on.click={session.obey(:now)}>"Back to now"</button>
     } else if session.world.story.act == :ended {
-      <button class="primary" on.click={session.obey(:begin_again)}>"Find another pebble"</button>
+      <button
+        class="primary"
+        disabled={not session.world.is_settled()}
+        on.click={session.obey(:begin_again)}
+      >
+        "Find another pebble"
+      </button>
     }
     <Toggle
       label="Pause"

@@ -8,7 +8,11 @@ import ./viewpoint { Viewpoint }
 
 const step_seconds: F32 = 1.0 / 60.0
 
-// `shaken` is how many more seconds the stones will rattle for.
+// This is a little longer than a double click.
+const settling_seconds: F32 = 0.6
+
+// `shaken` is how many more seconds the stones will rattle for, and `settling` is how many are left
+// till `is_settled`.
 pub type World {
   pub readonly story: Story,
   pub readonly eye: Viewpoint = Viewpoint(),
@@ -16,6 +20,7 @@ pub type World {
   pub is_hurried: Bool = false,
   pub shows_all: Bool = false,
   shaken: F32 = 0,
+  settling: F32 = 0,
   unspent: F32 = step_seconds / 2,
 }
   // Nothing that's done to a world starts its story again, or takes back any paint.
@@ -40,6 +45,7 @@ pub fn World.advance(edit self, seconds: F32) {
   }
 
   @shaken -= seconds
+  @settling = if @is_looking_back() { settling_seconds } else { @settling - seconds }
   @eye.glide(seconds, staging.focus(@story))
 }
 
@@ -48,6 +54,10 @@ pub fn World.shake(edit self) { @shaken = 2.5 }
 // ## Looking back
 
 pub fn World.is_looking_back(self) -> Bool { @eye.goal is not none or @shows_all }
+
+// Coming back to now puts new things under the pointer. What can't be undone waits for this, so
+// that the second half of a double click doesn't do it.
+pub fn World.is_settled(self) -> Bool { @settling <= 0 }
 
 // The place that the viewer is at, or is gliding to.
 pub fn World.goal(self) -> F32 { @eye.goal else staging.focus(@story) }
@@ -73,6 +83,7 @@ pub fn World.choices(self) -> List<Species> {
 }
 
 pub fn World.choose(edit self, animal: Species) {
+  if not @is_settled() { return }
   @story.choose(animal)
   @is_paused = false
 }
