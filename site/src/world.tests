@@ -56,3 +56,11 @@ test "for half a second after coming back to now, a touch chooses nobody, and th
   world.touch(shadow)
   expect world.story.act == :approach
 }
+
+test "touching the Brachiosaurus's head as it browses chooses the Brachiosaurus" {
+  set_time_limit(2m)
+  var world = at_first_choice()
+  world.advance(12)
+  world.touch(staging.actors(world.story)[1].hold(0))
+  expect world.story.host_of(4) == :animal(:brachiosaurus)
+}
