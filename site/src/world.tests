@@ -1,4 +1,7 @@
 import ./caption { Caption }
+import ./figures/host { Host }
+import ./figures/outlines { Disc, discs }
+import ./story/actor { Actor }
 
 type Move = wait(u8) | slide(u8) | touch(u8) | shake | show_all
 
@@ -63,4 +66,33 @@ test "touching the Brachiosaurus's head as it browses chooses the Brachiosaurus"
   world.advance(12)
   world.touch(staging.actors(world.story)[1].hold(0))
   expect world.story.host_of(4) == :animal(:brachiosaurus)
+}
+
+// Who is chosen by a touch, if anyone is.
+fn chosen_at(world: World, at: Vec2) -> Host? {
+  var touched = copy world
+  touched.touch(at)
+  if touched.story.act == :parade { none } else { touched.story.host_of(touched.story.scene()) }
+}
+
+test "at every choice, a touch on any part of a shadow chooses that animal, and one in the sky none" {
+  set_time_limit(10m)
+  var world = World(1)
+  while world.story.scene() < 17 {
+    world.advance(2)
+    if world.choices().is_empty() { continue }
+    passing = staging.actors(world.story)
+    for actor in passing {
+      others = discs(passing.filter(other => other.host != actor.host).flat_map(Actor.silhouette))
+      for mark in actor.silhouette() {
+        for at in [mark.from, mark.to] {
+          // Where a nose meets a tail, either will do.
+          if (Disc { at, radius: 0.5 }).touches(others) { continue }
+          expect chosen_at(world, at) == actor.host
+        }
+      }
+
+      expect chosen_at(world, shading.vec2(actor.place.at.x, 15)) == none
+    }
+  }
 }
