@@ -11,6 +11,9 @@ const step_seconds: F32 = 1.0 / 60.0
 // This is a little longer than a double click.
 const settling_seconds: F32 = 0.6
 
+// This is in the wall's units, and is about 25 pixels on a phone.
+const fingertip: F32 = 10
+
 // `shaken` is how many more seconds the stones will rattle for, and `settling` is how many are left
 // till `is_settled`.
 pub type World {
@@ -88,9 +91,9 @@ pub fn World.choose(edit self, animal: Species) {
   @is_paused = false
 }
 
-// Chooses the passing animal that's at a place on the wall, if there is one.
+// Chooses the passing animal whose shadow is at a place on the wall, or within a fingertip of it.
 pub fn World.touch(edit self, at: Vec2) {
-  nearest = staging.actors(@story).min_by(actor => (actor.hold(1) - at).length()) else return
-  if (nearest.hold(1) - at).length() > 26 { return }
+  nearest = staging.actors(@story).min_by(actor => actor.distance_to(at)) else return
+  if nearest.distance_to(at) > fingertip { return }
   if nearest.host is :animal(kind) and @choices().has(kind) { @choose(kind) }
 }

@@ -13,6 +13,15 @@ pub data Actor { host: Host, place: Placement, pose: Pose = Pose {}, presence: F
 
 pub fn Actor.silhouette(self) -> List<Mark> { @place.marks(@host.silhouette(@pose)) }
 
+// How far a place is from the shadow's outline. It's negative inside.
+pub fn Actor.distance_to(self, at: Vec2) -> F32 {
+  along = List.filled_by(9, k => F32(k) / 8)
+  @silhouette()
+      .flat_map(mark => along.map(t => (mark.point(t) - at).length() - mark.radius(t)))
+      .min()
+    else panic("every host has a shape")
+}
+
 pub fn Actor.hold(self, depth: F32) -> Vec2 { @place.point(@host.hold(@pose, depth)) }
 
 pub fn Actor.faded(self, remaining: F32) -> Actor {
