@@ -84,3 +84,13 @@ fn toggles_on_each_screen(tab: BrowserTab) -> List<BoundingBox> {
     tab.bounding_boxes(css("#tools [aria-pressed]"))
   })
 }
+
+test "a right click on a passing shadow chooses nobody, where a left click does" {
+  set_time_limit(8m)
+  tab = open_world()
+  hurry_to(tab, the_choice)
+  tab.right_click(css("#wall"))
+  expect title(tab) == the_choice
+  tab.click(css("#wall"))
+  expect title(tab) == "Brachiosaurus comes down to the water"
+}
