@@ -62,10 +62,13 @@ pub fn slide_to(place: Int) { @world.slide_to(F32(place)) }
 
 // ## The pointer, on the wall
 
+const main_button = 0
+
 // A flick carries the wall as far as it would have been dragged in this long.
 const coasting_ms = 350.0
 
 pub fn press(event: PointerEvent) {
+  if event.button != main_button { return }
   @pointers.press(event)
   @flick = gestures.Flick()
 }
