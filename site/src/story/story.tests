@@ -80,3 +80,11 @@ test "in every scene, the first forty specks fly within four seconds, and fill i
   knocks = story.mural.strokes.map(stroke => stroke.knock.time)
   expect every k in 1..knocks.size { knocks[k - 1] <= knocks[k] }
 }
+
+test "no speck of the first scene lands below the wall" {
+  var story = Story(1)
+  play_until(edit story, :drying)
+  expect story.mural.strokes.count(stroke => {
+    outlines.discs([stroke.mark]).all(disc => disc.at.y - disc.radius > sketch.height)
+  }) == 0
+}
