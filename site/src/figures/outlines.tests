@@ -59,3 +59,12 @@ pub fn first_lost(whole: [Mark], small: [Mark], place: Placement) -> Disc? {
     disc.overhang(shown) > allowed * place.scale
   })
 }
+
+// The marks that nobody could see, since they're wholly above, below or before their scene.
+pub fn off_the_wall(marks: [Mark]) -> List<Mark> {
+  marks.filter(mark => discs([mark]).all(disc => {
+    disc.at.y + disc.radius <= 0
+      or disc.at.y - disc.radius >= sketch.height
+      or disc.at.x + disc.radius <= 0
+  }))
+}

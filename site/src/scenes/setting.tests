@@ -89,3 +89,12 @@ test "every scene that a story can come to is paid for, whatever the seed" (seed
     }
   }
 }
+
+test "every speck becomes a stroke on the wall, in any scene" (kind: Species, seed: Int) {
+  set_time_limit(10m)
+  for setting in Setting.all {
+    var scene = Sketch(seed, 0)
+    setting.compose(edit scene, kind.anatomy())
+    expect outlines.off_the_wall(scene.fit(0)) == []
+  }
+}

@@ -64,3 +64,9 @@ test "whoever was chosen, the scene is paid for, and each cloud stands clear aga
     }
   }
 }
+
+test "every speck of the last scene becomes a stroke on the wall" (kind: Species, seed: Int) {
+  var scene = Sketch(seed, strata.last_scene)
+  compose(edit scene, List.filled(5, kind))
+  expect outlines.off_the_wall(scene.fit(strata.last_scene)) == []
+}
