@@ -25,7 +25,7 @@ These are **proved**:
 - **The stone only shrinks.** A stroke takes exactly one grain, until none is left, and changes nothing else about the stone. With fewer grains, every corner is nearer the middle. None is ever inside the core, and with no grains left they're all on it (rules/pebble.stet).
 - **Finished scenes stay finished.** A finished scene keeps exactly the strokes that it had, and no grain comes back, however many changes follow. That holds for every method of Mural, Story and World, even one that's added later. The strokes are in order of scene, and the ones that are looked up for a scene are all of its own and no others (rules/mural.stet).
 - **No scene is left half painted.** Each gets the next 800 grains, and isn't finished until they're all spent. Nothing is worn between scenes or by the river, and the child pockets the stone only when all 21 are finished and it's a bare core (story/story.stet).
-- **Nothing that's planned is left out.** When a scene's plan is fitted to its grains, every mark is kept (art/sketch.stet). The painter paints the marks that it's given once each, in turn (story/painter.stet).
+- **Nothing that's planned for the wall is left out.** When a scene's plan is fitted to its grains, every mark is kept, unless it's off the wall (art/sketch.stet). The painter paints the marks that it's given once each, in turn (story/painter.stet).
 - **The stone has one scale in the round window, and one on the wall.** On the wall it's always its present age. In the window, only sliding back changes its age, and never to one that hasn't come (render/window.stet and render/studio.stet).
 
 The proofs **stop** here:
@@ -45,6 +45,7 @@ These are **only tested**:
 - An animal is the same wherever it's seen. Its shadow has the outline of its finished portrait, in one piece, in any pose. A cloud, or a young or distant animal, lacks only fine things such as teeth and small spines, and no cloud hides another.
 - The stone in the window never grows as the story goes on, and has one size at each age. It stays clear of the rim, and at first it just fills its dotted outline. Only sliding back makes it younger, so opening the whole mural leaves it as it is.
 - The empty miniature has 21 even cells, on screens from 320 to 1280 pixels wide.
+- Every stroke is on the wall, at least in part, with any host and with generated seeds. Telling which marks are off it is only tested too.
 - Every layer of every scene can pay for its marks, with any host and with generated seeds, and each mark gets the mineral that it waits for.
 - Each life opens in a new color, the story reaches its end, and only a passing animal can be chosen.
 - The picture shows what the records say. Tests on a GPU look for the pebble, the stones, the shadows, the river, the snow, the specks, the paint, the child and the miniature.

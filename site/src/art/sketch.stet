@@ -50,13 +50,24 @@ spec fn is_among(wanted: Mark, marks: [Mark]) -> Bool {
   any mark in marks { identical(mark, wanted) }
 }
 
+// A tall tree may have whole boughs above the wall, and a low fern whole fronds below it.
+fn is_on_wall(mark: Mark) -> Bool {
+  [F32(0), 0.2, 0.4, 0.5, 0.6, 0.8, 1].any(t => {
+    (at, radius) = (mark.point(t), mark.radius(t))
+    at.x > 0 and -radius < at.y < height + radius
+  })
+}
+
+// The marks that wait for a mineral. No grain is spent on one that nobody could see.
 pub fn Sketch.marks_in(self, pigment: Pigment, band: Band) -> List<Mark> {
   claim every plan in @planned {
-    if pigment_for(plan.coat, band) == pigment { is_among(plan.mark, result) }
+    if pigment_for(plan.coat, band) == pigment and is_on_wall(plan.mark) {
+      is_among(plan.mark, result)
+    }
   }
 
   @planned
-    .filter(plan => pigment_for(plan.coat, band) == pigment)
+    .filter(plan => pigment_for(plan.coat, band) == pigment and is_on_wall(plan.mark))
     .sorted_by(plan => Int(plan.coat))
     .map(plan => plan.mark)
 }
@@ -74,15 +85,19 @@ pub fn Sketch.fit(edit self, scene: SceneId) -> List<Mark> {
   require @is_affordable(scene)
   claim result.size == strata.grains_per_scene
 
-  // Nothing that was planned is left out.
-  claim every plan in @planned { is_among(plan.mark, result) }
+  // Nothing that was planned for the wall is left out.
+  claim every plan in @planned {
+    if is_on_wall(plan.mark) { is_among(plan.mark, result) }
+  }
 
   (layers, band) = (strata.layers(scene), strata.band_of(scene))
   var fitted = List<Mark>()
   for depth, layer in layers {
     invariant every plan in @planned {
       every outer in 0..depth {
-        if layers[outer].pigment == pigment_for(plan.coat, band) { is_among(plan.mark, fitted) }
+        if layers[outer].pigment == pigment_for(plan.coat, band) and is_on_wall(plan.mark) {
+          is_among(plan.mark, fitted)
+        }
       }
     }
 
@@ -109,14 +124,23 @@ fn retouch(edit chance: Chance, broad: [Mark]) -> Mark {
     return shapes.sweep(from, from + vec2(chance.between(1, 3), 0), 0.05, 0.22, glint)
   }
 
-  // It keeps out of the overhang, where the stroke under it has run dry.
+  // It keeps to the part of that stroke that's on the wall, and out of the overhang, where the
+  // stroke has run dry.
   under = broad[chance.below(broad.size)]
-  inside = saturate((width - under.from.x) / (under.to.x - under.from.x))
-  (t, across) = (chance.between(0, inside), chance.between(-0.9, 0.1))
-  drop = under.radius(t) * (if under.style.brush == :flat { across + 1 } else { across + 0.4 })
-  at = under.point(t) + vec2(0, drop)
+  (first, last) = (fraction_at(under, 0), fraction_at(under, width))
+  t = chance.between(first, last)
+  radius = under.radius(t)
+  middle = under.point(t) + vec2(0, radius * (if under.style.brush == :flat { 1 } else { 0.4 }))
+  (top, bottom) = (middle.y - radius * 0.9, middle.y + radius * 0.1)
+  at = vec2(max(middle.x, 0), chance.between(top.clamp(0, height), bottom.clamp(0, height)))
+  across = (at.y - middle.y) / radius
   reach = under.heading(t) * chance.between(1, 4)
   tone = under.style.tone - under.style.shade * across + chance.between(-0.1, 0.13)
   style = Style { tone, nearness: under.style.nearness }
   shapes.sweep(at - reach, at + reach, 0.03, chance.between(0.15, 0.5), style)
+}
+
+// About how far along a broad stroke it comes to a place on the wall. They all run left to right.
+fn fraction_at(mark: Mark, x: F32) -> F32 {
+  saturate((x - mark.from.x) / (mark.to.x - mark.from.x))
 }

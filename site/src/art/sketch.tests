@@ -14,6 +14,16 @@ test "each mark is given a grain of the mineral that it waits for" {
     == [:cinnabar, :sienna, :ochre]
 }
 
+test "a mark that only reaches over the edge of the wall is kept, and one beyond it isn't" {
+  var plan = Sketch(1, 0)
+  kept = [vec2(80, -1.9), vec2(80, 101.9), vec2(0.1, 50), vec2(170, 50)]
+  for at in kept[..] + [vec2(80, -2.1), vec2(80, 102.1), vec2(-2.1, 50)] {
+    plan.add(:leaf, shapes.dab(at, 2, Style {}))
+  }
+
+  expect plan.marks_in(:ochre, :ochre).map(mark => mark.from) == kept
+}
+
 // A plan that spends every grain of a scene, with all the coats mixed up and no two marks alike.
 fn full_plan(scene: SceneId) -> Sketch {
   var plan = Sketch(1, scene)
