@@ -96,3 +96,11 @@ test "at every choice, a touch on any part of a shadow chooses that animal, and 
     }
   }
 }
+
+test "as the host walks out of a scene, a nudge back shows the stone just a little younger" {
+  var world = World(1)
+  while world.story.scene() == 0 { world.advance(0.1) }
+  world.slide_by(-1)
+  world.advance(1)
+  expect 790 <= world.worn() < 800
+}
