@@ -132,6 +132,7 @@ test "sliding back shows a finished scene exactly as it was, and the stone as it
   skip_to(tab, "Who will swallow it?")
   tab.click("Allosaurus")
   skip_to(tab, "Allosaurus: A cough by the river")
+  let_pass(tab, 5s, drawn: 0s)  // The present has now left the scene before.
   slide_to(tab, 80)
   expect wall_colors(tab, 30, 0, 136, 100) == finished and wall_color(tab, 162, 98) == bark
   expect title(tab) == "Diplodocus: The fern plain" and spent(tab) == 400

@@ -26,7 +26,7 @@ pub fn scene_at(place: F32) -> SceneId {
 }
 
 // How many grains had gone by this place. A scene's own are spread evenly across its width,
-// or for the latest scene, as far as the present.
+// or as far as the present if that's within it, since nobody can slide any further.
 pub fn worn_at(story: Story, place: F32) -> Int {
   claim story.mural.spent_before(scene_at(place))
     <= result
@@ -34,7 +34,7 @@ pub fn worn_at(story: Story, place: F32) -> Int {
 
   scene = scene_at(place)
   left = staging.corner_of(scene).x
-  width = if scene < story.scene() { sketch.width } else { max(staging.focus(story) - left, 1) }
+  width = (staging.focus(story) - left).clamp(1, sketch.width)
   grains = story.mural.strokes_of(scene).size
   within = F32(grains) * saturate((place - left) / width)
   story.mural.spent_before(scene) + within.to_int_clamped(0, grains)
