@@ -94,3 +94,13 @@ test "a right click on a passing shadow chooses nobody, where a left click does"
   tab.click(css("#wall"))
   expect title(tab) == "Brachiosaurus comes down to the water"
 }
+
+test "on a phone, a touch on the miniature's second scene goes to that scene" {
+  set_time_limit(8m)
+  tab = open_world()
+  hurry_to(tab, the_choice)
+  tab.resize(390, 664)
+  click_in(tab, tab.bounding_box(css("#strip")), 1.2 / 21)
+  wait(1s)
+  expect title(tab) == "Diplodocus: The nesting ground"
+}
