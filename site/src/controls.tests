@@ -104,3 +104,28 @@ test "on a phone, a touch on the miniature's second scene goes to that scene" {
   wait(1s)
   expect title(tab) == "Diplodocus: The nesting ground"
 }
+
+fn place(tab: BrowserTab) -> F64 {
+  tab.value("Place along the mural").to_float() else panic("a slider's value is a number")
+}
+
+test "on any screen, the marker goes to within a pixel of a press on the miniature, and follows it" {
+  set_time_limit(10m)
+  tab = open_world()
+  hurry_to(tab, the_end)
+  for (width, height) in screens {
+    tab.resize(width, height)
+    box = tab.bounding_box(css("#strip"))
+    for scenes in [0.1, 0.5, 1.2, 1.5, 6.0, 10.5, 18.8, 19.5, 20.7] {
+      tab.point_at(css("#strip"), box.width * scenes / 21, 10.0)
+      tab.pointer_down()
+      expect (place(tab) - scenes * 160).abs() <= 3360 / box.width
+
+      // A drag may stray off the miniature. Once it's let go, the pointer moves nothing.
+      tab.point_at(css("#strip"), box.width * 3 / 21, -30.0)
+      tab.pointer_up()
+      tab.point_at(css("#strip"), box.width / 2, 10.0)
+      expect (place(tab) - 480).abs() <= 3360 / box.width
+    }
+  }
+}
