@@ -37,7 +37,8 @@ main {
 }
 
 #wall { cursor: grab; touch-action: none; }
-#strip input { display: block; width: 100%; height: 100%; min-height: 0; margin: 0; opacity: 0; cursor: ew-resize; }
+#strip { cursor: ew-resize; touch-action: none; user-select: none; }
+#strip input { display: block; width: 100%; height: 100%; min-height: 0; margin: 0; opacity: 0; pointer-events: none; }
 #strip:has(:focus-visible) { outline: 2px solid #c9a25e; outline-offset: 2px; }
 #wall.choosing { cursor: pointer; }
 #sorry { grid-area: wall; place-self: center; }

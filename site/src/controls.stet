@@ -16,18 +16,36 @@ pub view Wall() {
   ></div>
 }
 
-// The slider itself is invisible, and lies over the miniature that the canvas draws.
+// This lies over the miniature that the canvas draws. Its invisible slider is for keys and screen
+// readers alone, since a slider keeps room for its thumb, and so wouldn't line up with the picture.
 pub view Timeline() {
+  var is_held = false
   live place = session.world.goal().to_int_clamped()
 
-  <div id="strip" data-tip="Slide back to see the stone at any age">
+  fn follow(pointer: PointerEvent) {
+    if @is_held {
+      session.slide_to(F32(pointer.x / pointer.width) * sketch.wall_length)
+    }
+  }
+
+  <div
+    id="strip"
+    data-tip="Slide back to see the stone at any age"
+    on.pointerdown={
+      @is_held = event.button == session.main_button
+      follow(event)
+    }
+    on.pointermove={follow(event)}
+    on.pointerup={@is_held = false}
+    on.pointercancel={@is_held = false}
+  >
     <input
       type="range"
       aria-label="Place along the mural"
       min="0"
       max={sketch.wall_length.to_int_clamped()}
       value={@place}
-      on.input={session.slide_to(value)}
+      on.input={session.slide_to(F32(value))}
     />
   </div>
 }

@@ -58,11 +58,11 @@ pub fn obey(order: Order) {
 
 pub fn advance(seconds: F32) { @world.advance(seconds) }
 
-pub fn slide_to(place: Int) { @world.slide_to(F32(place)) }
+pub fn slide_to(place: F32) { @world.slide_to(place) }
 
 // ## The pointer, on the wall
 
-const main_button = 0
+pub const main_button = 0
 
 // A flick carries the wall as far as it would have been dragged in this long.
 const coasting_ms = 350.0
