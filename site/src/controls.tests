@@ -129,3 +129,13 @@ test "on any screen, the marker goes to within a pixel of a press on the miniatu
     }
   }
 }
+
+test "from the start of the wall, the right arrow goes to the first scene, and not to a join" {
+  set_time_limit(8m)
+  tab = open_world()
+  hurry_to(tab, the_choice)
+  for _ in 0..5 { tab.press("left") }
+  expect place(tab) == 0
+  tab.press("right")
+  expect place(tab) == 80
+}
