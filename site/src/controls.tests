@@ -139,3 +139,25 @@ test "from the start of the wall, the right arrow goes to the first scene, and n
   tab.press("right")
   expect place(tab) == 80
 }
+
+test "from anywhere, the arrows visit the middle of each scene in turn, and stop at the ends" {
+  set_time_limit(10m)
+  tab = open_world()
+  hurry_to(tab, the_end)
+  stops = [0.0][..] + List.filled_by(21, scene => F64(scene) * 160 + 80) + [3328.0]
+  for start in [0, 79, 81, 160, 1680, 3281, 3328] {
+    for (key, ahead) in [
+      ("left", stops.filter(stop => stop < F64(start)).reversed()),
+      ("right", stops.filter(stop => stop > F64(start))),
+    ] {
+      tab.type("Place along the mural", "{start}")
+      for stop in ahead {
+        tab.press(key)
+        expect place(tab) == stop
+      }
+
+      tab.press(key)
+      expect place(tab) == (if key == "left" { 0.0 } else { 3328.0 })
+    }
+  }
+}
