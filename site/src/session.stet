@@ -50,8 +50,8 @@ pub fn obey(order: Order) {
     :shake => @world.shake()
     :begin_again => @world = World(@seed + 1)
     :choose(animal) => @world.choose(animal)
-    :earlier => @world.slide_by(-sketch.width)
-    :later => @world.slide_by(sketch.width)
+    :earlier => @world.slide_to(viewpoint.middle_before(@world.goal()))
+    :later => @world.slide_to(viewpoint.middle_after(@world.goal()))
     :now => @world.return_to_now()
   }
 }
