@@ -9,22 +9,24 @@ import ./world { World }
 pub data Caption { title: Text, detail: Text }
 
 pub fn Caption.new(world: World) -> Caption {
-  story = world.story
-  if not world.is_looking_back() {
-    return Caption { title: happening(story), detail: account(story, story.scene(), world.worn()) }
-  }
-
-  scene = viewpoint.scene_at(world.eye.place)
-  is_bare = story.mural.strokes_of(scene).is_empty()
-  title: Text = if world.shows_all {
+  (story, scene) = (world.story, subject(world))
+  title: Text = if not world.is_looking_back() {
+    happening(story)
+  } else if world.shows_all {
     "Touch a scene to visit it"
-  } else if is_bare {
+  } else if story.mural.strokes_of(scene).is_empty() {
     "Bare plaster, still to be paid for"
   } else {
     scene_title(story, scene)
   }
 
   Caption { title, detail: account(story, scene, world.worn()) }
+}
+
+// The scene that the caption is about. A parting belongs to the life that it ends.
+fn subject(world: World) -> SceneId {
+  if world.eye.goal is not none { return viewpoint.scene_at(world.eye.place) }
+  if world.story.act == :parting { world.story.scene() - 1 } else { world.story.scene() }
 }
 
 fn happening(story: Story) -> Text {
