@@ -6,12 +6,18 @@ The river, the seasons and the living animals are only light and shadow on the p
 
     stet run    # serves it at http://127.0.0.1:8080, for a browser that has WebGPU
 
+## Questions for the owner
+
+- **Should every stroke show?** Roughly one in five is a fine stroke that ends up wholly behind something nearer. Retouching could be put only in the open, which would roughen every scene.
+- **Should the mural be saved?** A reload loses it, and so does "Find another pebble", which doesn't ask first.
+- **May anything pass over a finished scene?** The pebble rolls across one as each life ends, and the child's shadow shows through the last one as she leaves. Neither leaves a mark. A later scene also shows, for good, through the thin parts of the frayed edge before it.
+
 ## What you can do
 
 | To | Do this |
 |-|-|
 | Choose who swallows it next | Touch one of the three passing shadows, or its name. If you wait, one takes it anyway. |
-| See the stone at any age | Drag the wall, turn the wheel, slide along the miniature, or press ← and →. The story waits, and Escape goes back to it. |
+| See the stone at any age | Drag the wall, turn the wheel, slide along the miniature, or press ← and → to go from scene to scene. The story waits, and Escape goes back to it, though it first closes any tooltip. |
 | Make the specks fly faster | Touch the round window, or press S. |
 | Pause, hurry, or see the whole mural | Use the three buttons, or press P, H or W. |
 
@@ -31,6 +37,7 @@ These are **proved**:
 The proofs **stop** here:
 
 - They're about those records, and the scale and age that the shader is given. None is about pixels.
+- They don't say where a stroke is, or that the marks which the painter is given are the scene's plan.
 - They don't say that the story moves on. One that stood still would keep them all.
 - They cover what's done to a world, while the page could still swap its world for another. It's proved to make one only in `first_world`, and on the order to begin again. Nothing proves that the first is called only as the page loads, or that only "Find another pebble" gives that order.
 
@@ -49,9 +56,11 @@ These are **only tested**:
 - Every layer of every scene can pay for its marks, with any host and with generated seeds, and each mark gets the mineral that it waits for.
 - Each life opens in a new color, the story reaches its end, and only a passing animal can be chosen.
 - The picture shows what the records say. Tests on a GPU look for the pebble, the stones, the shadows, the river, the snow, the specks, the paint, the child and the miniature.
-- The captions and the controls, and which age of the stone goes with which place on the wall.
+- A touch on any part of a passing shadow chooses that animal. A right click doesn't, and nor does the second half of a double click that comes back to now.
+- At each second of the story, sliding back can reach any age so far, in steps of a dozen specks or fewer. A press on the miniature goes to within a pixel of that place.
+- The captions, whose date moves on only as the seasons begin, and the rest of the controls.
 
-Where two scenes meet, the later one is painted behind the frayed edge of the earlier, and shows through where that's thin. The pebble crosses a finished scene as it rolls to the river, and so does the child's shadow as she leaves, but neither leaves a mark. A stroke can be laid thin or thick, so one mineral gives a range from pale to dark. The pebble is drawn as if cut open, and far larger than life on the wall.
+Where two scenes meet, the later one is painted behind the frayed edge of the earlier. A stroke can be laid thin or thick, so one mineral gives a range from pale to dark. The pebble is drawn as if cut open, and far larger than life on the wall.
 
 ## The code
 

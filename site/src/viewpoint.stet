@@ -26,9 +26,13 @@ pub fn scene_at(place: F32) -> SceneId {
 }
 
 // These two give the nearest middle of a scene on one side of a place, which may be off the wall.
-pub fn middle_before(place: F32) -> F32 { ((place / sketch.width - 0.5).ceil() - 0.5) * sketch.width }
+pub fn middle_before(place: F32) -> F32 {
+  ((place / sketch.width - 0.5).ceil() - 0.5) * sketch.width
+}
 
-pub fn middle_after(place: F32) -> F32 { ((place / sketch.width + 0.5).floor() + 0.5) * sketch.width }
+pub fn middle_after(place: F32) -> F32 {
+  ((place / sketch.width + 0.5).floor() + 0.5) * sketch.width
+}
 
 // How many grains had gone by this place. A scene's own are spread evenly across its width,
 // or as far as the present if that's within it, since nobody can slide any further.
