@@ -294,41 +294,43 @@ fn is_ochre(color: TestColor) -> Bool { looking.hue(color) == :ochre }
 
 fn is_malachite(color: TestColor) -> Bool { color.g > max(color.r, color.b) + 20 }
 
-fn is_core(color: TestColor) -> Bool { looking.hue(color) == :red }
+// The core's pale rings count too, or its size would seem to change as it turns.
+fn is_core(color: TestColor) -> Bool { color.r > color.g + 18 }
 
 test "the stone on the wall is smaller at each return to the river, and looking back leaves it so" {
   set_time_limit(40m)
   tab = open_world()
 
   // Where it's measured, it's 58, 47, 36, 27, 19 and 12 mm wide, and a millimeter is 0.6 pixels.
-  expect (width_on_wall(tab, 116, 84) - 35).abs() <= 1
+  expect (width_on_wall(tab, 116, 84, is_dark) - 35).abs() <= 1
   for (scene, width) in [(4, 28), (8, 22), (12, 16), (16, 11), (20, 7)] {
     skip_to(tab, "Spring comes to the river")
     let_pass(tab, 4s)  // The rain has stopped, and no shadow has yet come near.
-    by_the_river = width_on_wall(tab, 116, 84)
+    by_the_river = width_on_wall(tab, 116, 84, is_dark)
     expect (by_the_river - width).abs() <= 1
 
     // From here the window shows a younger stone, while the river is still in sight.
     tab.resize(1200, 528)
     slide_to(tab, scene * 160 - 10)
-    expect spent(tab) == scene * 800 - 50 and width_on_wall(tab, 256, 84) == by_the_river
+    expect spent(tab) == scene * 800 - 50 and width_on_wall(tab, 256, 84, is_dark) == by_the_river
     tab.resize(800, 528)
     tab.click("Back to now")
   }
 
-  // In the child's hand it's six pixels wide, but its pale rings can't be told from the plaster.
+  // In the child's hand it's six pixels wide, though its edges are hard to tell from the plaster.
   skip_to(tab, "She puts it in her pocket")
   let_pass(tab, 4s)
-  expect 4 <= width_on_wall(tab, 156.4, 46.1) <= 6
+  expect 4 <= width_on_wall(tab, 156.4, 46.1, is_core) <= 6
 }
 
-// How many pixels wide the stone at this place is. It's darker than the lit wall on either side.
-fn width_on_wall(tab: BrowserTab, x: F64, y: F64) -> Int {
-  is_dark = List
-    .filled_by(44, k => wall_color(tab, x + F64(k - 22) / 4, y))
-    .map(color => min(color.r, min(color.g, color.b)) < 120)
+// By the river, the stone is darker than the lit wall on either side.
+fn is_dark(color: TestColor) -> Bool { min(color.r, min(color.g, color.b)) < 120 }
+
+// How many pixels wide the stone at this place is.
+fn width_on_wall(tab: BrowserTab, x: F64, y: F64, is_stone: fn(TestColor) -> Bool) -> Int {
+  row = List.filled_by(44, k => is_stone(wall_color(tab, x + F64(k - 22) / 4, y)))
   (some(left), some(right)) =
-    (is_dark.find(true), is_dark.find_last_where(dark => dark)) else panic("the stone isn't there")
+    (row.find(true), row.find_last_where(found => found)) else panic("the stone isn't there")
 
   // The pixel at each edge is only partly covered, and too pale to count. That's half of one each.
   right - left + 2
