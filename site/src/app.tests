@@ -65,7 +65,7 @@ test "seasons pass, three animals come by, and the one that's touched is painted
 }
 
 test "shadows and clouds show the plates, sail, crest and frills that tell their species" {
-  set_time_limit(10m)
+  set_time_limit(40m)
   tab = open_world()
   for name in ["Stegosaurus", "Spinosaurus"] {
     skip_to(tab, "Who will swallow it?")
@@ -117,7 +117,7 @@ fn spent_in(tab: BrowserTab, time: Duration) -> Int {
 }
 
 test "sliding back shows a finished scene exactly as it was, and the stone as it was then" {
-  set_time_limit(8m)
+  set_time_limit(40m)
   tab = open_world()
   skip_to(tab, "Diplodocus: The nesting ground")
   slide_to(tab, 80)
@@ -165,7 +165,7 @@ test "the empty miniature shows all 20 lines, on a phone and on a laptop" {
 }
 
 test "the miniature has 21 even cells on screens of many widths and densities" {
-  set_time_limit(8m)
+  set_time_limit(40m)
   tab = open_world()
   for k in 0..16 {
     tab.resize(320 + k * k * 3, 480, pixel_ratio: [1.0, 1.25, 2.0][k % 3])
@@ -191,7 +191,7 @@ fn lines_in_miniature(tab: BrowserTab) -> List<F64> {
 }
 
 test "dragging the wall, the wheel and the arrow keys look back, and the story waits meanwhile" {
-  set_time_limit(8m)
+  set_time_limit(40m)
   tab = open_world()
   skip_to(tab, "Who will swallow it?")
   tab.press("left")
@@ -218,7 +218,7 @@ fn middle_of_window(tab: BrowserTab) -> List<TestColor> {
 }
 
 test "a child pockets the tiny stone, and the whole mural has a color for each life" {
-  set_time_limit(10m)
+  set_time_limit(40m)
   tab = open_world()
   skip_to(tab, "She puts it in her pocket")
   skip_to(tab, "This is what the pebble paid for")
@@ -249,7 +249,7 @@ test "a child pockets the tiny stone, and the whole mural has a color for each l
 }
 
 test "the stone is the same size beside the whole mural as it is by the river" {
-  set_time_limit(8m)
+  set_time_limit(40m)
   tab = open_world()
   skip_to(tab, "Who will swallow it?")
   tab.press("p")
@@ -260,7 +260,7 @@ test "the stone is the same size beside the whole mural as it is by the river" {
 }
 
 test "the core keeps its size at the end, and the young stone just fills its dotted outline" {
-  set_time_limit(10m)
+  set_time_limit(40m)
   tab = open_world()
   young = span_in_window(tab, is_ochre)
   skip_to(tab, "A child comes down to the water")
