@@ -6,17 +6,24 @@ The river, the seasons and the living animals are only light and shadow on the p
 
     stet run    # serves it at http://127.0.0.1:8080, for a browser that has WebGPU
 
-## Questions for the owner
+## A life
 
-- **Should every stroke show?** Roughly one in five is a fine stroke that ends up wholly behind something nearer. Retouching could be put only in the open, which would roughen every scene.
-- **Should the mural be saved?** A reload loses it, and so does "Find another pebble", which doesn't ask first.
-- **May anything pass over a finished scene?** The pebble rolls across one as each life ends, and the child's shadow shows through the last one as she leaves. Neither leaves a mark. A later scene also shows, for good, through the thin parts of the frayed edge before it.
+A life has four scenes, and the last is its parting with the pebble. The Diplodocus's are always the same. In a chosen life, the second belongs to that species alone:
+
+| Age | Its hosts, and their own scenes | Its other scenes |
+|-|-|-|
+| Green | Allosaurus, The hunt · Brachiosaurus, The highest leaves · Stegosaurus, A tail full of spikes | Under the tall trees · A drink at the falls · Out with the young |
+| Red | Amargasaurus, Guarding the calf · Spinosaurus, Fishing · Iguanodon, Up on two legs | The long dry march · A rival · The mountain wakes |
+| Blue | Styracosaurus, A wall of horns · Parasaurolophus, The call · Gallimimus, The race | The inland sea · A winter in the north · The lake by moonlight |
+| Violet | Tyrannosaurus, The ambush · Triceratops, Locked horns · Ankylosaurus, The club | The first flowers · The nesting ground · A new star |
+
+The first and third are two of the age's other scenes, in that order, and "A new star" is always the last life's third. The pebble decides which two, whoever is chosen, and "Find another pebble" changes the pair in all four lives. Every dinosaur in a chosen life is of a species that passed the river for it, and no animal ever loses a stroke.
 
 ## What you can do
 
 | To | Do this |
 |-|-|
-| Choose who swallows it next | Touch one of the three passing shadows, or its name. If you wait, one takes it anyway. |
+| Choose who swallows it next | Touch one of the three passing shadows, or its name, which comes with the title of its own scene. A bar shows the 16 seconds running out, and waits whenever the story does. If they run out, one takes it anyway, and lives just as if it had been chosen. |
 | See the stone at any age | Drag the wall, turn the wheel, slide along the miniature, or press ← and → to go from scene to scene. The story waits, and Escape goes back to it, though it first closes any tooltip. |
 | Make the specks fly faster | Touch the round window, or press S. |
 | Pause, hurry, or see the whole mural | Use the three buttons, or press P, H or W. |
@@ -60,7 +67,7 @@ These are **only tested**:
 - At each second of the story, sliding back can reach any age so far, in steps of a dozen specks or fewer. A press on the miniature goes to within a pixel of that place.
 - The captions, whose date moves on only as the seasons begin, and the rest of the controls.
 
-Where two scenes meet, the later one is painted behind the frayed edge of the earlier. A stroke can be laid thin or thick, so one mineral gives a range from pale to dark. The pebble is drawn as if cut open, and far larger than life on the wall.
+Where two scenes meet, the later one is painted behind the frayed edge of the earlier, and shows through it. A fine stroke may end up behind nearer paint. The pebble and the shadows may pass over a finished scene, and leave no mark. A stroke can be laid thin or thick, so one mineral gives a range from pale to dark. The pebble is drawn as if cut open, and far larger than life on the wall.
 
 ## The code
 
