@@ -17,7 +17,9 @@ pub const overhang: F32 = 16
 // What a mark is a part of. The coats are painted in this order.
 pub type Coat = figure | earth | leaf | air | accent
 
-pub data Planned { coat: Coat, mark: Mark }
+// An animal's marks aren't all in the figure coat. A crest waits for the bright vein, and a
+// pterosaur is painted with the leaves.
+pub data Planned { coat: Coat, mark: Mark, is_animal: Bool }
 
 pub type Sketch { pub chance: Chance, pub readonly planned: List<Planned> = [] }
 
@@ -25,7 +27,18 @@ pub fn Sketch.new(seed: Int, scene: Int) -> Sketch {
   Sketch { chance: Chance(seed, stream: scene) }
 }
 
-pub fn Sketch.add(edit self, coat: Coat, mark: Mark) { @planned.push(Planned { coat, mark }) }
+pub fn Sketch.add(edit self, coat: Coat, mark: Mark) {
+  @planned.push(Planned { coat, mark, is_animal: coat == :figure })
+}
+
+pub fn Sketch.add_animal(edit self, coat: Coat, marks: [Mark]) {
+  claim identical(
+    @planned,
+    old @planned + marks.map(mark => Planned { coat, mark, is_animal: true }),
+  )
+
+  @planned += marks.map(mark => Planned { coat, mark, is_animal: true })
+}
 
 pub fn Sketch.add_all(edit self, coat: Coat, marks: [Mark]) {
   for mark in marks { @add(coat, mark) }
@@ -58,16 +71,16 @@ fn is_on_wall(mark: Mark) -> Bool {
   })
 }
 
-// The marks that wait for a mineral. No grain is spent on one that nobody could see.
+fn Planned.is_kept(self) -> Bool { @is_animal or is_on_wall(@mark) }
+
+// The marks that wait for a mineral. No grain is spent on scenery that nobody could see.
 pub fn Sketch.marks_in(self, pigment: Pigment, band: Band) -> List<Mark> {
   claim every plan in @planned {
-    if pigment_for(plan.coat, band) == pigment and is_on_wall(plan.mark) {
-      is_among(plan.mark, result)
-    }
+    if pigment_for(plan.coat, band) == pigment and plan.is_kept() { is_among(plan.mark, result) }
   }
 
   @planned
-    .filter(plan => pigment_for(plan.coat, band) == pigment and is_on_wall(plan.mark))
+    .filter(plan => pigment_for(plan.coat, band) == pigment and plan.is_kept())
     .sorted_by(plan => Int(plan.coat))
     .map(plan => plan.mark)
 }
@@ -85,7 +98,12 @@ pub fn Sketch.fit(edit self, scene: SceneId) -> List<Mark> {
   require @is_affordable(scene)
   claim result.size == strata.grains_per_scene
 
-  // Nothing that was planned for the wall is left out.
+  // No animal ever loses a stroke, wherever that is.
+  claim every plan in @planned {
+    if plan.is_animal { is_among(plan.mark, result) }
+  }
+
+  // Nor is any scenery left out that was planned for the wall.
   claim every plan in @planned {
     if is_on_wall(plan.mark) { is_among(plan.mark, result) }
   }
@@ -95,7 +113,7 @@ pub fn Sketch.fit(edit self, scene: SceneId) -> List<Mark> {
   for depth, layer in layers {
     invariant every plan in @planned {
       every outer in 0..depth {
-        if layers[outer].pigment == pigment_for(plan.coat, band) and is_on_wall(plan.mark) {
+        if layers[outer].pigment == pigment_for(plan.coat, band) and plan.is_kept() {
           is_among(plan.mark, fitted)
         }
       }

@@ -24,6 +24,15 @@ test "a mark that only reaches over the edge of the wall is kept, and one beyond
   expect plan.marks_in(:ochre, :ochre).map(mark => mark.from) == kept
 }
 
+test "an animal keeps a mark that's off the wall, in any coat" {
+  var plan = Sketch(1, 0)
+  (tail, crest) = (shapes.dab(vec2(-9, 50), 2, Style {}), shapes.dab(vec2(80, -9), 2, Style {}))
+  plan.add(:figure, tail)
+  plan.add_animal(each(Coat.all), [crest])
+  marks = plan.fit(0)
+  expect marks.has(tail) and marks.has(crest)
+}
+
 // A plan that spends every grain of a scene, with all the coats mixed up and no two marks alike.
 fn full_plan(scene: SceneId) -> Sketch {
   var plan = Sketch(1, scene)

@@ -89,6 +89,6 @@ pub fn paint(edit scene: Sketch, pose: Pose, place: Placement) {
     style = Style { tone: piece.stuff.tone, shade: -0.05, nearness: F32(Int(piece.stuff)) / 100 }
     mark = place.mark(Mark { ..piece.mark, style })
     scene.add(:figure, mark)
-    if piece.stuff.coat == :accent { scene.add(:accent, mark) }
+    if piece.stuff.coat == :accent { scene.add_animal(:accent, [mark]) }
   }
 }

@@ -38,7 +38,7 @@ pub fn Sitting.add(self, edit scene: Sketch, touch: Touch, marks: [Mark]) {
     nearness: @nearness + touch.nearness,
   }
 
-  for mark in marks { scene.add(touch.coat, @place.mark(Mark { ..mark, style })) }
+  scene.add_animal(touch.coat, marks.map(mark => @place.mark(Mark { ..mark, style })))
 }
 
 // This is all that a distant or a very young animal gets.

@@ -108,7 +108,7 @@ pub fn flock(edit scene: Sketch, first: Vec2, count: Size, size: F32) {
   for k in 0..count {
     at = first + vec2(-2.3 * F32(k), scene.within(1.1) - 0.2 * F32(k)) * size
     place = Placement { at, scale: size / (1 + F32(k) * 0.22), angle: scene.within(0.25) }
-    scene.add_all(:leaf, place.marks(pterosaur(scene.between(-0.7, 0.1))))
+    scene.add_animal(:leaf, place.marks(pterosaur(scene.between(-0.7, 0.1))))
   }
 }
 

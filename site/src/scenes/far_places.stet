@@ -156,7 +156,7 @@ fn ammonite(edit scene: Sketch, at: Vec2) {
     Vec3.of(at + direction(F32(k) * 1.05) * reach, reach * 0.42)
   })
 
-  scene.add_all(:accent, shapes.chain(coil, Style { tone: 0.55, shade: -0.3, nearness: 3 }))
+  scene.add_animal(:accent, shapes.chain(coil, Style { tone: 0.55, shade: -0.3, nearness: 3 }))
 }
 
 pub fn snow(edit scene: Sketch, body: Anatomy) {

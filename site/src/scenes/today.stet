@@ -43,7 +43,7 @@ fn remember(edit scene: Sketch, kind: Species, cloud: Placement) {
   style = Style { tone: 0, nearness: -7 }
   for mark in Figure(kind.anatomy(), Pose {}).silhouette() {
     if mark.length() + mark.radii.x < 3.6 { continue }
-    scene.add(:leaf, cloud.mark(Mark { ..mark, radii: mark.radii + 0.3, style }))
+    scene.add_animal(:leaf, [cloud.mark(Mark { ..mark, radii: mark.radii + 0.3, style })])
   }
 }
 

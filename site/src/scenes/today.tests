@@ -26,6 +26,14 @@ test "a cloud is in one piece, and lacks only the fine parts of the animal's por
   expect outlines.is_one_piece(cloud)
 }
 
+test "a cloud keeps every stroke, even above the wall" {
+  var scene = Sketch(1, strata.last_scene)
+  remember(edit scene, each(Species.all), Placement { at: vec2(80, -20), scale: 0.26 })
+  expect scene.marks_in(:malachite, :heart).size
+    == scene.planned.count(plan => plan.coat == :leaf)
+    > 20
+}
+
 test "the Ankylosaurus's club isn't hidden by the cloud beside it" {
   var scene = Sketch(1, strata.last_scene)
   compose(edit scene, [:diplodocus, :brachiosaurus, :amargasaurus, :gallimimus, :ankylosaurus])
