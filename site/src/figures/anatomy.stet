@@ -10,7 +10,7 @@ pub fn part(from: Vec3, via: Vec3, to: Vec3) -> Mark { shapes.through(from, via,
 
 pub type LimbKind = pillar | drumstick | arm
 
-pub data Limb { kind: LimbKind, top: Vec3 }
+pub data Limb { kind: LimbKind, top: Vec3, has_thumb_spike: Bool = false }
 
 // What grows along the back.
 pub type Ridge = smooth | scutes | plates | sail | neck_spines | armor | plumes

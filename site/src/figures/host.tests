@@ -9,6 +9,12 @@ data Stance {
   lift: Tenths,
   crouch: Tenths,
   gape: Tenths,
+  run: Tenths,
+  leap: Tenths,
+  rear: Tenths,
+  lunge: Tenths,
+  swing: Tenths,
+  bow: Tenths,
 }
 
 // Each part goes at least as far as the story takes it.
@@ -20,6 +26,12 @@ fn Stance.pose(self) -> Pose {
     lift: F32(@lift) * 0.1,
     crouch: F32(@crouch) * 0.1,
     gape: F32(@gape) * 0.14,
+    run: F32(@run) * 0.1,
+    leap: F32(@leap) * 0.1,
+    rear: F32(@rear) * 0.1,
+    lunge: F32(@lunge) * 0.2 - 1,
+    swing: F32(@swing) * 0.2 - 1,
+    bow: F32(@bow) * 0.1,
   }
 }
 

@@ -100,7 +100,7 @@ pub fn iguanodon() -> Anatomy {
       eye: knot(2.6, 1.3, 0.9),
     },
     hind: Limb { kind: :drumstick, top: knot(-9, 32, 8.4) },
-    fore: Limb { kind: :pillar, top: knot(14, 27, 3.9) },
+    fore: Limb { kind: :pillar, top: knot(14, 27, 3.9), has_thumb_spike: true },
     tip: 0.3,
     ridge: :scutes,
   }
@@ -118,6 +118,7 @@ pub fn parasaurolophus() -> Anatomy {
     ..iguanodon(),
     neck: [knot(24, 32, 4.8), knot(26, 46, 3.3), knot(31, 50, 3)],
     head,
+    fore: Limb { ..iguanodon().fore, has_thumb_spike: false },
     ridge: :smooth,
   }
 }

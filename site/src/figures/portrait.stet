@@ -47,6 +47,7 @@ pub fn block_in(edit scene: Sketch, animal: Figure, sitting: Sitting) {
   sitting.add(edit scene, :head, animal.head)
   sitting.add(edit scene, :near_limb, animal.near_limbs)
   sitting.add(edit scene, :far_limb, animal.far_limbs)
+  sitting.add(edit scene, :horn, animal.thumbs)
   sitting.add(edit scene, :frill, animal.frills)
   sitting.add(edit scene, :crest, large_enough(animal.crests, sitting))
   sitting.add(edit scene, :horn, large_enough(animal.horns, sitting))
@@ -62,7 +63,7 @@ pub fn paint(edit scene: Sketch, animal: Figure, sitting: Sitting) {
   sitting.add(edit scene, :underside, stripe(animal, -0.7, 0.24))
   sitting.add(edit scene, :dapples, stripe(animal, 0, 0.42))
   sitting.add(edit scene, :bars, bars(animal))
-  sitting.add(edit scene, :bone, animal.horns.map(inlay))
+  sitting.add(edit scene, :bone, (animal.thumbs + animal.horns).map(inlay))
   sitting.add(edit scene, :crease, animal.near_limbs.map(limb => crease(limb, 0)))
   sitting.add(edit scene, :crease, [crease(animal.head[0], 0.3)])
   sitting.add(edit scene, :crest_color, animal.crests.map(inlay))

@@ -3,7 +3,7 @@ import shading { Vec2, direction, vec2 }
 import ../rules/mark { Mark, Style }
 
 // `stride` is an angle that goes round once for every two steps, and `sway` one that moves the
-// tail. The others run from 0 to 1.
+// tail. The others run from 0 to 1, except that `lunge` and `swing` go down to -1.
 pub data Pose {
   stride: F32 = 0,
   sway: F32 = 0,
@@ -11,6 +11,12 @@ pub data Pose {
   lift: F32 = 0,
   crouch: F32 = 0,
   gape: F32 = 0,
+  run: F32 = 0,  // The legs stretch out, and the trailing feet kick up.
+  leap: F32 = 0,  // Every foot leaves the ground.
+  rear: F32 = 0,  // The body rises on its hind legs, and the forelegs reach out.
+  lunge: F32 = 0,  // The body and neck are thrown ahead of the feet, or shrink back behind them.
+  swing: F32 = 0,  // The tail lashes up, or down.
+  bow: F32 = 0,  // The neck arches, and the nose tucks in.
 }
 
 pub Pose is vector
