@@ -34,7 +34,10 @@ fn stepping(limb: Limb, top: Vec2, pose: Pose, stride: F32) -> Foot {
   kick = max(-ahead, 0) * pose.run
   forward = ahead * pose.run * 0.36 - pose.lunge * 0.24
   upward = kick * 0.34 + max(ahead, 0) * pose.leap * 0.2
-  Foot { at: walked + vec2(forward, -upward) * height - vec2(0, pose.leap * leap_height), tilt: kick }
+  Foot {
+    at: walked + vec2(forward, -upward) * height - vec2(0, pose.leap * leap_height),
+    tilt: kick,
+  }
 }
 
 // A knee bends forward if `bend` is 1, and back if it's -1.

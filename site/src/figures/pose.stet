@@ -11,12 +11,12 @@ pub data Pose {
   lift: F32 = 0,
   crouch: F32 = 0,
   gape: F32 = 0,
-  run: F32 = 0,  // The legs stretch out, and the trailing feet kick up.
-  leap: F32 = 0,  // Every foot leaves the ground.
-  rear: F32 = 0,  // The body rises on its hind legs, and the forelegs reach out.
+  run: F32 = 0,    // The legs stretch out, and the trailing feet kick up.
+  leap: F32 = 0,   // Every foot leaves the ground.
+  rear: F32 = 0,   // The body rises on its hind legs, and the forelegs reach out.
   lunge: F32 = 0,  // The body and neck are thrown ahead of the feet, or shrink back behind them.
   swing: F32 = 0,  // The tail lashes up, or down.
-  bow: F32 = 0,  // The neck arches, and the nose tucks in.
+  bow: F32 = 0,    // The neck arches, and the nose tucks in.
 }
 
 pub Pose is vector

@@ -103,7 +103,7 @@ pub fn boulders(edit scene: Sketch, count: Size, level: F32, size: F32, nearness
 }
 
 // The dark patch under a figure, which makes it stand on the ground.
-pub fn footing(edit scene: Sketch, at: Vec2, reach: F32) {
-  style = Style { tone: 0.48, nearness: -0.5 }
+pub fn footing(edit scene: Sketch, at: Vec2, reach: F32, nearness: F32 = -0.5) {
+  style = Style { tone: 0.48, nearness }
   scene.add(:earth, shapes.sweep(at - vec2(reach, 0), at + vec2(reach, 0), 0, reach * 0.05, style))
 }

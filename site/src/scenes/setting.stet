@@ -6,11 +6,14 @@ import ../figures/figure { Figure }
 import ../figures/portrait { Sitting }
 import ../figures/pose { Placement, Pose }
 import ../figures/skeleton
+import ../figures/species { Species }
 import ../scenery/land
 import ../scenery/plants { Plant }
+import ./cast
 import ./far_places
 import ./lowlands
 import ./nights
+import ./own/green
 import ./partings
 
 // `tree` stands at the scene's right edge.
@@ -31,6 +34,17 @@ pub table Setting | title: Str              | tree: Plant    | x: F32 | scale: F
   comet           | "A new star"            | :monkey_puzzle | 68     | 0.85       | 0.26
   bones           | "Under the silt"        | :tree_fern     | 80     | 1          | 0.9
   cough           | "A cough by the river"  | :tree_fern     | 80     | 1          | 0.76
+  hunt            | "The hunt"              | :tree_fern     | 57     | 0.8        | 0.82
+  highest_leaves  | "The highest leaves"    | :tree_fern     | 66     | 0.94       | 0.82
+  tail_spikes     | "A tail full of spikes" | :monkey_puzzle | 108    | 0.85       | 0.82
+}
+
+// The scene that belongs to one species alone.
+pub table own_scene(kind: Species) -> Setting? {
+  :allosaurus    => :hunt
+  :brachiosaurus => :highest_leaves
+  :stegosaurus   => :tail_spikes
+  else           => none
 }
 
 pub fn Setting.pose(self) -> Pose {
@@ -45,6 +59,9 @@ pub fn Setting.pose(self) -> Pose {
     :bones => Pose { crouch: 0.8, stoop: 0.8, gape: 0.5 }
     :cough => Pose { stoop: 0.25, gape: 1.4, sway: 2 }
     :rains => Pose { stoop: 0.3, sway: -1 }
+    :hunt => Pose { run: 1, lunge: 0.3, gape: 1.3 }
+    :highest_leaves => Pose { lift: 0.5, gape: 0.7, sway: 1 }
+    :tail_spikes => Pose { swing: 0.5, lunge: 0.5, gape: 1, lift: 0.4 }
   }
 }
 
@@ -58,6 +75,10 @@ pub fn Setting.compose(self, edit scene: Sketch, body: Anatomy) {
     portrait.paint(edit scene, host, sitting)
   }
 
+  for player in cast.of(self) { player.paint(edit scene) }
+
+  mouth = sitting.place.point(host.mouth)
+  (hips, tail_tip) = (sitting.place.point(body.hips.xy()), sitting.place.point(host.spine[0].from))
   land.footing(edit scene, sitting.place.at, 36 * @scale)
   match self {
     :fern_plain => lowlands.fern_plain(edit scene, body)
@@ -75,7 +96,10 @@ pub fn Setting.compose(self, edit scene: Sketch, body: Anatomy) {
     :night_lake => nights.lake(edit scene)
     :comet => nights.comet(edit scene, body)
     :bones => partings.burial(edit scene)
-    :cough => partings.cough(edit scene, sitting.place.point(host.mouth))
+    :cough => partings.cough(edit scene, mouth)
+    :hunt => green.hunt(edit scene)
+    :highest_leaves => green.highest_leaves(edit scene, mouth)
+    :tail_spikes => green.tail_spikes(edit scene, hips, tail_tip)
   }
 
   land.gatepost(edit scene, @tree)

@@ -4,6 +4,16 @@ import ../rules/mark { Mark }
 import ../rules/strata { Layer, SceneId }
 import ../story/itinerary
 
+// A host's own scene is made for it alone, and any other will take any animal.
+fn hosts_of(setting: Setting) -> List<Species> {
+  owners = Species.all.filter(kind => own_scene(kind) == setting)
+  if owners.is_empty() { Species.all } else { owners }
+}
+
+fn host_like(kind: Species, setting: Setting) -> Species {
+  if hosts_of(setting).has(kind) { kind } else { hosts_of(setting)[0] }
+}
+
 // The layers that have more marks waiting for them than they have grains.
 fn overspent(setting: Setting, kind: Species, seed: Int, number: SceneId) -> List<Layer> {
   var scene = Sketch(seed, number)
@@ -14,12 +24,12 @@ fn overspent(setting: Setting, kind: Species, seed: Int, number: SceneId) -> Lis
 
 test "the pebble can pay for every scene, whichever animal is in it" {
   setting = each(Setting.all)
-  for kind in Species.all { expect overspent(setting, kind, Int(kind), 0) == [] }
+  for kind in hosts_of(setting) { expect overspent(setting, kind, Int(kind), 0) == [] }
 }
 
 test "the host's whole body, head and legs are among a scene's first thirty strokes" {
   setting = each(Setting.all)
-  for kind in Species.all {
+  for kind in hosts_of(setting) {
     first = first_strokes(setting, kind, 30).map(unstyled)
     host = Figure(kind.anatomy(), setting.pose())
     for mark in setting.place().marks(host.spine + host.head + host.near_limbs + host.far_limbs) {
@@ -29,10 +39,10 @@ test "the host's whole body, head and legs are among a scene's first thirty stro
 }
 
 // What a viewer knows a species by, with the most telling part first.
-fn telling_parts(kind: Species, host: Figure) -> List<Mark> {
+pub fn telling_parts(kind: Species, host: Figure) -> List<Mark> {
   match kind {
     :diplodocus | :brachiosaurus => host.spine
-    :tyrannosaurus | :iguanodon => host.head + host.near_limbs + host.horns
+    :tyrannosaurus | :iguanodon => host.head + host.near_limbs + host.thumbs + host.horns
     :allosaurus | :parasaurolophus => host.frills
     :triceratops | :styracosaurus => host.frills + host.horns
     :stegosaurus => host.crests + host.horns
@@ -49,7 +59,7 @@ fn first_strokes(setting: Setting, kind: Species, count: Size) -> List<Mark> {
 
 test "the part that tells a species is begun within thirty strokes, and whole within forty" {
   setting = each(Setting.all)
-  for kind in Species.all {
+  for kind in hosts_of(setting) {
     first = first_strokes(setting, kind, 40).map(unstyled)
     parts = setting.place().marks(telling_parts(kind, Figure(kind.anatomy(), setting.pose())))
     expect first[..30].has(unstyled(parts[0]))
@@ -59,7 +69,7 @@ test "the part that tells a species is begun within thirty strokes, and whole wi
 
 test "after forty strokes, the host lacks only the fine parts of its finished portrait" {
   setting = each(Setting.all)
-  for kind in Species.all {
+  for kind in hosts_of(setting) {
     finished = outlines.portrait_of(kind, setting.pose())
     expect outlines.first_lost(finished, first_strokes(setting, kind, 40), setting.place()) == none
   }
@@ -73,7 +83,7 @@ test "no seed plans more than any layer can pay for, wherever a scene is put" (
   seed: Int,
   number: AnimalScene,
 ) {
-  expect overspent(setting, kind, seed, number) == []
+  expect overspent(setting, host_like(kind, setting), seed, number) == []
 }
 
 test "every scene that a story can come to is paid for, whatever the seed" (seed: Int) {
@@ -94,7 +104,7 @@ test "every speck becomes a stroke on the wall, in any scene" (kind: Species, se
   set_time_limit(10m)
   for setting in Setting.all {
     var scene = Sketch(seed, 0)
-    setting.compose(edit scene, kind.anatomy())
+    setting.compose(edit scene, host_like(kind, setting).anatomy())
     expect outlines.off_the_wall(scene.fit(0)) == []
   }
 }

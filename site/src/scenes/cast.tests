@@ -1,0 +1,127 @@
+// Tests of each host's own scene: who is in it, what can be seen of them, and what they're doing.
+import ../figures/outlines { Disc, discs, unstyled }
+import ../rules/mark { Mark }
+
+const owners: List<Species> = Species.all.filter(kind => setting.own_scene(kind) is not none)
+
+fn scene_of(kind: Species) -> Setting { setting.own_scene(kind) else panic("it has no scene") }
+
+// A figure where it stands in the scene.
+data Placed { figure: Figure, place: Placement }
+
+fn host(kind: Species) -> Placed {
+  Placed { figure: Figure(kind.anatomy(), scene_of(kind).pose()), place: scene_of(kind).place() }
+}
+
+fn others(kind: Species) -> List<Placed> {
+  of(scene_of(kind)).map(one => Placed { figure: one.figure(), place: one.place() })
+}
+
+fn Placed.head(self) -> List<Mark> { @place.marks(@figure.head) }
+
+fn Placed.legs(self) -> List<Mark> { @place.marks(@figure.near_limbs + @figure.far_limbs) }
+
+fn Placed.trunk(self) -> List<Mark> { @place.marks(@figure.spine) }
+
+fn Placed.mouth(self) -> Vec2 { @place.point(@figure.mouth) }
+
+fn Placed.tail_tip(self) -> Vec2 { @trunk()[0].from }
+
+fn sketch_of(kind: Species, seed: Int) -> Sketch {
+  var scene = Sketch(seed, 5)
+  scene_of(kind).compose(edit scene, kind.anatomy())
+  scene
+}
+
+fn strokes(kind: Species, seed: Int = 1) -> List<Mark> {
+  var scene = sketch_of(kind, seed)
+  scene.fit(5)
+}
+
+// The stroke that paints a part of a figure.
+fn stroke_for(part: Mark, painted: [Mark]) -> Mark {
+  painted.first_where(mark => unstyled(mark) == unstyled(part)) else panic("it isn't painted")
+}
+
+test "the bodies, heads and legs of the others come after the host's, and before any scenery" {
+  kind = each(owners)
+  scenery = sketch_of(kind, 1).planned.filter(plan => not plan.is_animal).map(plan => plan.mark)
+  painted = strokes(kind)
+  first_scenery = painted.find_where(mark => scenery.has(mark)) else panic("there's no scenery")
+  early = painted[40..first_scenery].map(unstyled)
+  for other in others(kind) {
+    for part in other.trunk() + other.head() + other.legs() { expect early.has(unstyled(part)) }
+  }
+}
+
+test "the others differ from the host in tone" {
+  kind = each(owners)
+  painted = strokes(kind)
+  tone = stroke_for(host(kind).head()[0], painted).style.tone
+  for other in others(kind) {
+    expect (stroke_for(other.head()[0], painted).style.tone - tone).abs() >= 0.25
+  }
+}
+
+// How much of the parts' length has solid paint in front of its middle, apart from the animal's
+// own.
+fn hidden_share(parts: [Mark], painted: [Mark], nearness: F32) -> F32 {
+  nearer =
+    discs(painted.filter(mark => mark.style.nearness > nearness and mark.style.brush != :wash))
+  middles = discs(parts).map(disc => Disc { at: disc.at, radius: 0 })
+  F32(middles.count(middle => middle.touches(nearer))) / F32(middles.size)
+}
+
+test "nothing hides the host's head, or what tells its species" (seed: Int) {
+  set_time_limit(5m)
+  for kind in owners {
+    (sitter, own) = (host(kind), outlines.portrait_of(kind, scene_of(kind).pose()))
+    portrait = sitter.place.marks(own).map(unstyled)
+    rest = strokes(kind, seed: seed).filter(mark => not portrait.has(unstyled(mark)))
+
+    // What's in its mouth lies over its lower jaw, and behind its skull.
+    expect hidden_share(sitter.head()[..1], rest, 0.05) == 0
+    telling = sitter.place.marks(setting.telling_parts(kind, sitter.figure))
+    expect hidden_share(telling.filter(part => not sitter.head().has(part)), rest, -0.03) == 0
+  }
+}
+
+test "the head of each of the others can be made out" (seed: Int) {
+  set_time_limit(5m)
+  for kind in owners {
+    painted = strokes(kind, seed: seed)
+    for other in others(kind) {
+      nearness = stroke_for(other.head()[0], painted).style.nearness
+      expect hidden_share(other.head()[..1], painted, nearness + 0.045) < 0.1
+    }
+  }
+}
+
+test "every animal is wholly within its scene" (seed: Int) {
+  for kind in owners {
+    marks = sketch_of(kind, seed).planned.filter(plan => plan.is_animal).map(plan => plan.mark)
+    for disc in discs(marks) {
+      expect disc.radius < disc.at.x < sketch.width and 0 < disc.at.y < sketch.height
+    }
+  }
+}
+
+test "the Allosaurus's jaws are over the tail of a Stegosaurus that runs from it" {
+  [prey] = others(:allosaurus) else panic("there's one")
+  expect of(:hunt)[0].kind == :stegosaurus and of(:hunt)[0].pose.run == 1
+  expect prey.tail_tip().x < host(:allosaurus).mouth().x < prey.place.at.x < prey.mouth().x
+}
+
+test "the Brachiosaurus has leaves at its mouth, high above a Stegosaurus that grazes" {
+  ([grazer], mouth) =
+    (others(:brachiosaurus), host(:brachiosaurus).mouth()) else panic("there's one")
+  expect of(:highest_leaves)[0].kind == :stegosaurus and mouth.y < 20 and grazer.mouth().y > 82
+  leaves = strokes(:brachiosaurus).filter(mark => mark.style.brush == :comb)
+  expect (Disc { at: mouth, radius: 1 }).touches(discs(leaves))
+}
+
+test "the Stegosaurus's tail is swung up to the jaws of an Allosaurus that shrinks back" {
+  [attacker] = others(:stegosaurus) else panic("there's one")
+  expect of(:tail_spikes)[0].kind == :allosaurus and of(:tail_spikes)[0].pose.lunge < 0
+  expect (host(:stegosaurus).tail_tip() - attacker.mouth()).length() < 14
+}
