@@ -42,7 +42,7 @@ pub fn Figure.new(body: Anatomy, pose: Pose) -> Figure {
     thumbs: limbs.thumb(body.fore, near_limbs, pose) + limbs.thumb(body.fore, far_limbs, pose),
     horns: skull.marks(body.head.horns + fangs(body.head)) + ridges.horns(body.ridge, spine),
     frills: skull.marks(body.head.frills),
-    crests: ridges.crests(body.ridge, spine),
+    crests: ridges.crests(body.ridge, spine, pose.bow),
     eye: Vec3.of(skull.point(body.head.eye.xy()), body.head.eye.z),
     mouth: skull.point(body.head.skull[0].to),
     belly: trunk[1].xy(),
@@ -103,7 +103,7 @@ fn posed_neck(body: Anatomy, pose: Pose) -> List<Vec3> {
   down = (drop / bones.sum(bone => bone.length())).clamp(-1, 0.9).asin()
   for k, bone in bones {
     raised = bone.y.atan2(bone.x) - pose.lift * 0.22 - max(pose.rear, -pose.lunge) * 0.4
-    arched = mix(-0.7, 1.3, F32(k) / F32(bones.size - 1))
+    arched = mix(-0.5, 1.45, F32(k) / F32(bones.size - 1))
     held = mix(mix(raised, -0.1, saturate(pose.lunge) * 0.7), arched, pose.bow)
     at += direction(mix(held, down, pose.stoop)) * bone.length()
     neck.push(Vec3.of(at, body.neck[k].z))

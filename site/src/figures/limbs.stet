@@ -21,7 +21,7 @@ pub fn hind(limb: Limb, top: Vec2, pose: Pose, stride: F32) -> List<Mark> {
 
 pub fn fore(limb: Limb, top: Vec2, pose: Pose, stride: F32) -> List<Mark> {
   step = stepping(limb, top, pose, stride)
-  raised = pose.rear * (-1.8 - cos(stride) * 0.3)
+  raised = pose.rear * (-1.5 - cos(stride) * 0.25)
   hand = top + vec2(0, -limb.top.y * 0.85).rotate(direction(raised))
   foot = Foot { at: step.at.mix(hand, saturate(pose.rear * 4)), tilt: step.tilt + raised }
   marks(limb, top, foot, stride, -1)

@@ -43,15 +43,22 @@ fn Row.marks(self, spine: [Mark]) -> List<Mark> {
 const spike = vec3(0.1, 0.06, 0.01)
 const thorn = vec3(0.42, 0.2, 0.03)
 
-// The showy parts, which stand behind the body.
-pub fn crests(ridge: Ridge, spine: [Mark]) -> List<Mark> {
+// The showy parts, which stand behind the body. A neck's spines bristle forward as it bows.
+pub fn crests(ridge: Ridge, spine: [Mark], bow: F32) -> List<Mark> {
   row = match ridge {
     :smooth => return []
     :armor => return [shapes.line(spine[0].point(0.1), spine[0].from, 3.8, 3.6, Style {})]
     :scutes => Row { from: 0.14, to: 0.86, count: 20, height: 2.4, girth: thorn, lean: 0.3 }
     :plates => Row { from: 0.17, to: 0.92, count: 11, height: 13, girth: vec3(0.14, 0.52, 0.02) }
     :sail => Row { from: 0.36, to: 0.74, count: 13, height: 18, girth: vec3(0.14, 0.15, 0.1) }
-    :neck_spines => Row { from: 0.62, to: 0.98, count: 10, height: 13, girth: spike, lean: 0.4 }
+    :neck_spines => Row {
+      from: 0.62,
+      to: 0.98,
+      count: 10,
+      height: 13,
+      girth: spike,
+      lean: 0.4 - bow * 0.6,
+    }
     :plumes => Row {
       from: 0,
       to: 0.3,

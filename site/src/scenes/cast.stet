@@ -35,6 +35,10 @@ pub fn of(setting: Setting) -> List<Player> {
         swing: -0.4,
       }),
     ]
+    :guarding => [
+      player(:spinosaurus, 124, 85, -0.6, Pose { rear: 0.4, lunge: -0.6, gape: 1.1, swing: 0.2 }),
+      player(:amargasaurus, 32, 91, 0.3, Pose { lift: 0.6, gape: 0.8, stride: 0.6 }),
+    ]
     else => []
   }
 }

@@ -125,3 +125,47 @@ test "the Stegosaurus's tail is swung up to the jaws of an Allosaurus that shrin
   expect of(:tail_spikes)[0].kind == :allosaurus and of(:tail_spikes)[0].pose.lunge < 0
   expect (host(:stegosaurus).tail_tip() - attacker.mouth()).length() < 14
 }
+
+test "the Amargasaurus's spines point at a Spinosaurus, and its calf is behind it" {
+  [hunter, calf] = others(:amargasaurus) else panic("there are two")
+  guard = host(:amargasaurus)
+  expect of(:guarding).map(one => one.kind) == [:spinosaurus, :amargasaurus]
+  expect calf.mouth().x < guard.place.at.x < guard.mouth().x < hunter.mouth().x < hunter.place.at.x
+  expect calf.place.scale < guard.place.scale / 2
+  expect guard.figure.crests.count(spine => spine.to.x > spine.from.x) >= 5
+}
+
+// The bright flank of each fish, which is followed by the two halves of its tail.
+fn fishes(seed: Int) -> List<Mark> {
+  own = host(:spinosaurus).place
+    .marks(outlines.portrait_of(:spinosaurus, Setting.fishing.pose()))
+    .map(unstyled)
+  sketch_of(:spinosaurus, seed).planned
+    .filter(plan => plan.is_animal and plan.coat == :accent and not own.has(unstyled(plan.mark)))
+    .map(plan => plan.mark)
+    .chunks(3)
+    .map(fish => fish[0])
+}
+
+test "the Spinosaurus has a fish in its jaws, which mostly shows, and more are underwater" (
+  seed: Int,
+) {
+  (all, painted) = (fishes(seed), strokes(:spinosaurus, seed: seed))
+  for jaw in host(:spinosaurus).head() {
+    expect discs([all[0]]).any(disc => disc.touches(discs([jaw])))
+  }
+
+  expect hidden_share([all[0]], painted, 0.045) < 0.5
+  expect all.size == 7 and discs(all[1..]).all(disc => disc.at.y - disc.radius > 72)
+}
+
+test "the Iguanodon stands on its hind legs, with a bough in its hand and both thumbs in the open" {
+  (feeder, painted) = (host(:iguanodon), strokes(:iguanodon))
+  hand = feeder.place.point(feeder.figure.near_limbs[7].to)
+  scenery =
+    sketch_of(:iguanodon, 1).planned.filter(plan => plan.coat == :leaf).map(plan => plan.mark)
+  expect hand.y < 45
+    and (Disc { at: hand, radius: 2 }).touches(discs(scenery.filter(mark => mark.length() > 40)))
+  expect feeder.figure.thumbs.size == 2
+  expect hidden_share(feeder.place.marks(feeder.figure.thumbs), painted, 0.085) == 0
+}

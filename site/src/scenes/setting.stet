@@ -14,6 +14,7 @@ import ./far_places
 import ./lowlands
 import ./nights
 import ./own/green
+import ./own/red
 import ./partings
 
 // `tree` stands at the scene's right edge.
@@ -37,6 +38,9 @@ pub table Setting | title: Str              | tree: Plant    | x: F32 | scale: F
   hunt            | "The hunt"              | :tree_fern     | 57     | 0.8        | 0.82
   highest_leaves  | "The highest leaves"    | :tree_fern     | 66     | 0.94       | 0.82
   tail_spikes     | "A tail full of spikes" | :monkey_puzzle | 108    | 0.85       | 0.82
+  guarding        | "Guarding the calf"     | :monkey_puzzle | 63     | 0.8        | 0.82
+  fishing         | "Fishing"               | :tree_fern     | 74     | 1          | 0.82
+  two_legs        | "Up on two legs"        | :tree_fern     | 68     | 1          | 0.8
 }
 
 // The scene that belongs to one species alone.
@@ -44,6 +48,9 @@ pub table own_scene(kind: Species) -> Setting? {
   :allosaurus    => :hunt
   :brachiosaurus => :highest_leaves
   :stegosaurus   => :tail_spikes
+  :amargasaurus  => :guarding
+  :spinosaurus   => :fishing
+  :iguanodon     => :two_legs
   else           => none
 }
 
@@ -62,6 +69,9 @@ pub fn Setting.pose(self) -> Pose {
     :hunt => Pose { run: 1, lunge: 0.3, gape: 1.3 }
     :highest_leaves => Pose { lift: 0.5, gape: 0.7, sway: 1 }
     :tail_spikes => Pose { swing: 0.5, lunge: 0.5, gape: 1, lift: 0.4 }
+    :guarding => Pose { bow: 1, lunge: 0.4, swing: 0.3 }
+    :fishing => Pose { lift: 0.35, gape: 0.15, sway: 2 }
+    :two_legs => Pose { rear: 1, lift: 0.2, gape: 0.7 }
   }
 }
 
@@ -79,7 +89,8 @@ pub fn Setting.compose(self, edit scene: Sketch, body: Anatomy) {
 
   mouth = sitting.place.point(host.mouth)
   (hips, tail_tip) = (sitting.place.point(body.hips.xy()), sitting.place.point(host.spine[0].from))
-  land.footing(edit scene, sitting.place.at, 36 * @scale)
+  hand = sitting.place.point(host.near_limbs[host.near_limbs.size - 1].to)
+  if self != :fishing { land.footing(edit scene, sitting.place.at, 36 * @scale) }
   match self {
     :fern_plain => lowlands.fern_plain(edit scene, body)
     :nesting_ground => lowlands.nesting_ground(edit scene, body)
@@ -100,6 +111,9 @@ pub fn Setting.compose(self, edit scene: Sketch, body: Anatomy) {
     :hunt => green.hunt(edit scene)
     :highest_leaves => green.highest_leaves(edit scene, mouth)
     :tail_spikes => green.tail_spikes(edit scene, hips, tail_tip)
+    :guarding => red.guarding(edit scene)
+    :fishing => red.fishing(edit scene, mouth)
+    :two_legs => red.two_legs(edit scene, hand)
   }
 
   land.gatepost(edit scene, @tree)
