@@ -169,3 +169,34 @@ test "the Iguanodon stands on its hind legs, with a bough in its hand and both t
   expect feeder.figure.thumbs.size == 2
   expect hidden_share(feeder.place.marks(feeder.figure.thumbs), painted, 0.085) == 0
 }
+
+test "the Styracosaurus's herd all face away from their young, who are in the middle" {
+  herd = others(:styracosaurus) + [host(:styracosaurus)]
+  (young, grown) =
+    (herd.filter(one => one.place.scale < 0.3), herd.filter(one => one.place.scale > 0.4))
+  expect young.size == 2 and grown.size == 4 and grown.count(one => one.place.facing < 0) == 2
+  for guard in grown {
+    expect young.all(calf => (guard.place.at.x - calf.place.at.x) * guard.place.facing > 15)
+  }
+}
+
+test "the Parasaurolophus and its herd face each other across a gap, and each one's call is drawn" {
+  (caller, herd) = (host(:parasaurolophus), others(:parasaurolophus))
+  expect herd.size == 3
+    and herd.all(one => one.place.facing < 0 and one.mouth().x > caller.mouth().x + 20)
+  calls = sketch_of(:parasaurolophus, 1).planned
+    .filter(plan => plan.coat == :accent and not plan.is_animal and plan.mark.style.brush == :round)
+    .map(plan => plan.mark)
+  for one in herd + [caller] {
+    expect (Disc { at: one.mouth(), radius: 6 }).touches(discs(calls))
+  }
+}
+
+test "the Gallimimus and all its flock have both feet off the ground" {
+  flock = others(:gallimimus) + [host(:gallimimus)]
+  expect flock.size == 4
+  for runner in flock {
+    expect discs(runner.legs())
+      .all(disc => disc.at.y + disc.radius < runner.place.at.y - 5 * runner.place.scale)
+  }
+}

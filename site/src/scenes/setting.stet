@@ -15,6 +15,7 @@ import ./lowlands
 import ./nights
 import ./own/green
 import ./own/red
+import ./own/blue
 import ./partings
 
 // `tree` stands at the scene's right edge.
@@ -35,23 +36,29 @@ pub table Setting | title: Str              | tree: Plant    | x: F32 | scale: F
   comet           | "A new star"            | :monkey_puzzle | 68     | 0.85       | 0.26
   bones           | "Under the silt"        | :tree_fern     | 80     | 1          | 0.9
   cough           | "A cough by the river"  | :tree_fern     | 80     | 1          | 0.76
-  hunt            | "The hunt"              | :tree_fern     | 57     | 0.8        | 0.82
-  highest_leaves  | "The highest leaves"    | :tree_fern     | 66     | 0.94       | 0.82
-  tail_spikes     | "A tail full of spikes" | :monkey_puzzle | 108    | 0.85       | 0.82
-  guarding        | "Guarding the calf"     | :monkey_puzzle | 63     | 0.8        | 0.82
+  hunt            | "The hunt"              | :tree_fern     | 57     | 0.8        | 0.86
+  highest_leaves  | "The highest leaves"    | :tree_fern     | 66     | 0.94       | 0.86
+  tail_spikes     | "A tail full of spikes" | :monkey_puzzle | 108    | 0.85       | 0.86
+  guarding        | "Guarding the calf"     | :monkey_puzzle | 63     | 0.8        | 0.86
   fishing         | "Fishing"               | :tree_fern     | 74     | 1          | 0.82
   two_legs        | "Up on two legs"        | :tree_fern     | 68     | 1          | 0.8
+  horn_wall       | "A wall of horns"       | :monkey_puzzle | 114    | 0.76       | 0.8
+  call            | "The call"              | :monkey_puzzle | 56     | 0.84       | 0.8
+  race            | "The race"              | :monkey_puzzle | 96     | 0.95       | 0.8
 }
 
 // The scene that belongs to one species alone.
 pub table own_scene(kind: Species) -> Setting? {
-  :allosaurus    => :hunt
-  :brachiosaurus => :highest_leaves
-  :stegosaurus   => :tail_spikes
-  :amargasaurus  => :guarding
-  :spinosaurus   => :fishing
-  :iguanodon     => :two_legs
-  else           => none
+  :allosaurus      => :hunt
+  :brachiosaurus   => :highest_leaves
+  :stegosaurus     => :tail_spikes
+  :amargasaurus    => :guarding
+  :spinosaurus     => :fishing
+  :iguanodon       => :two_legs
+  :styracosaurus   => :horn_wall
+  :parasaurolophus => :call
+  :gallimimus      => :race
+  else             => none
 }
 
 pub fn Setting.pose(self) -> Pose {
@@ -72,6 +79,9 @@ pub fn Setting.pose(self) -> Pose {
     :guarding => Pose { bow: 1, lunge: 0.4, swing: 0.3 }
     :fishing => Pose { lift: 0.35, gape: 0.15, sway: 2 }
     :two_legs => Pose { rear: 1, lift: 0.2, gape: 0.7 }
+    :horn_wall => Pose { bow: 0.3, lunge: 0.5, swing: -0.55 }
+    :call => Pose { rear: 0.3, lift: 0.9, gape: 1.3 }
+    :race => Pose { run: 1, leap: 0.6, lunge: 0.3, gape: 0.6 }
   }
 }
 
@@ -85,7 +95,7 @@ pub fn Setting.compose(self, edit scene: Sketch, body: Anatomy) {
     portrait.paint(edit scene, host, sitting)
   }
 
-  for player in cast.of(self) { player.paint(edit scene) }
+  for player in cast.of(self) { player.paint(edit scene, @tone - 0.32) }
 
   mouth = sitting.place.point(host.mouth)
   (hips, tail_tip) = (sitting.place.point(body.hips.xy()), sitting.place.point(host.spine[0].from))
@@ -114,6 +124,9 @@ pub fn Setting.compose(self, edit scene: Sketch, body: Anatomy) {
     :guarding => red.guarding(edit scene)
     :fishing => red.fishing(edit scene, mouth)
     :two_legs => red.two_legs(edit scene, hand)
+    :horn_wall => blue.horn_wall(edit scene)
+    :call => blue.call(edit scene, mouth, cast.of(self).map(cast.Player.mouth))
+    :race => blue.race(edit scene)
   }
 
   land.gatepost(edit scene, @tree)
