@@ -1,5 +1,5 @@
 // What shows that something is moving.
-import shading { Vec2, direction, mix, vec2 }
+import shading { Vec2, direction, mix, vec2, vec3 }
 import ../art/shapes
 import ../art/sketch { Coat, Sketch }
 import ../rules/mark { Style }
@@ -44,4 +44,13 @@ pub fn arc(
   (from, to) = (middle + direction(turn.0) * reach, middle + direction(turn.1) * reach)
   bow = ((turn.1 - turn.0) / 4).tan()
   scene.add(coat, shapes.sweep(from, to, bow, radius, style))
+}
+
+// The bright star where a blow lands.
+pub fn clash(edit scene: Sketch, at: Vec2, size: F32) {
+  for k in 0..9 {
+    ray = direction(F32(k) * 0.7 + scene.within(0.1)) * (size * (1 - F32(k % 2) * 0.3))
+    radii = vec3(0.2, 0.08, 0.005) * size
+    scene.add(:accent, shapes.curve(at, at + ray * 0.5, at + ray, radii, Style { nearness: -0.15 }))
+  }
 }

@@ -61,6 +61,21 @@ pub fn of(setting: Setting) -> List<Player> {
       player(:gallimimus, 138, 85, 0.44, sprinting(0)),
       player(:gallimimus, 91, 76, 0.22, sprinting(0.4)),
     ]
+    :ambush => [
+      player(:triceratops, 129, 86, -0.58, Pose {
+        rear: 0.3,
+        lunge: -0.7,
+        gape: 1,
+        lift: 0.2,
+        swing: 0.2,
+      }),
+    ]
+    :locked_horns => [
+      player(:triceratops, 115.5, 86, -0.76, Pose { bow: 0.45, lunge: 0.8, swing: 0.5 }),
+    ]
+    :club => [
+      player(:tyrannosaurus, 48, 85, 0.74, Pose { rear: 0.2, lunge: -0.4, gape: 1.3, lift: 0.3 }),
+    ]
     else => []
   }
 }

@@ -63,11 +63,18 @@ test "the others differ from the host in tone" {
   }
 }
 
-// How much of the parts' length has solid paint in front of its middle, apart from the animal's
-// own.
+// A trunk is so long that its usual eleven discs would leave gaps.
+fn close_discs(mark: Mark) -> List<Disc> {
+  count = max(mark.length().to_int_clamped(), 10)
+  List.filled_by(count + 1, k => {
+    (at, radius) = (mark.point(F32(k) / F32(count)), mark.radius(F32(k) / F32(count)))
+    Disc { at: if mark.style.brush == :flat { at + vec2(0, radius) } else { at }, radius }
+  })
+}
+
+// How much of the parts' length has nearer paint over its middle.
 fn hidden_share(parts: [Mark], painted: [Mark], nearness: F32) -> F32 {
-  nearer =
-    discs(painted.filter(mark => mark.style.nearness > nearness and mark.style.brush != :wash))
+  nearer = painted.filter(mark => mark.style.nearness > nearness).flat_map(close_discs)
   middles = discs(parts).map(disc => Disc { at: disc.at, radius: 0 })
   F32(middles.count(middle => middle.touches(nearer))) / F32(middles.size)
 }
@@ -79,8 +86,8 @@ test "nothing hides the host's head, or what tells its species" (seed: Int) {
     portrait = sitter.place.marks(own).map(unstyled)
     rest = strokes(kind, seed: seed).filter(mark => not portrait.has(unstyled(mark)))
 
-    // What's in its mouth lies over its lower jaw, and behind its skull.
-    expect hidden_share(sitter.head()[..1], rest, 0.05) == 0
+    // What's in its mouth may lie just behind its head, and in front of the rest of it.
+    expect hidden_share(sitter.head(), rest, 0.05) == 0
     telling = sitter.place.marks(setting.telling_parts(kind, sitter.figure))
     expect hidden_share(telling.filter(part => not sitter.head().has(part)), rest, -0.03) == 0
   }
@@ -199,4 +206,25 @@ test "the Gallimimus and all its flock have both feet off the ground" {
     expect discs(runner.legs())
       .all(disc => disc.at.y + disc.radius < runner.place.at.y - 5 * runner.place.scale)
   }
+}
+
+test "the Tyrannosaurus has its tail among the trees, and its jaws at a Triceratops" {
+  ([prey], hunter) = (others(:tyrannosaurus), host(:tyrannosaurus)) else panic("there's one")
+  expect of(:ambush)[0].kind == :triceratops and 0 < prey.mouth().x - hunter.mouth().x < 12
+  expect hidden_share(hunter.trunk()[..2], strokes(:tyrannosaurus), 0.5) > 0.1
+}
+
+test "the two Triceratops have their heads down and their horns crossed" {
+  ([rival], shover) = (others(:triceratops), host(:triceratops)) else panic("there's one")
+  expect of(:locked_horns)[0].kind == :triceratops and rival.place.facing < 0
+  theirs = discs(rival.place.marks(rival.figure.horns))
+  expect discs(shover.place.marks(shover.figure.horns)).any(disc => disc.touches(theirs))
+  expect shover.figure.mouth.y > Figure(Species.triceratops.anatomy(), Pose {}).mouth.y + 8
+}
+
+test "the Ankylosaurus's club is at a Tyrannosaurus's shin" {
+  ([attacker], defender) = (others(:ankylosaurus), host(:ankylosaurus)) else panic("there's one")
+  shin = attacker.place.mark(attacker.figure.far_limbs[2])
+  club = discs(defender.place.marks(defender.figure.crests))
+  expect of(:club)[0].kind == :tyrannosaurus and club.any(disc => disc.touches(discs([shin])))
 }

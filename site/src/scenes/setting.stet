@@ -16,6 +16,7 @@ import ./nights
 import ./own/green
 import ./own/red
 import ./own/blue
+import ./own/violet
 import ./partings
 
 // `tree` stands at the scene's right edge.
@@ -45,6 +46,9 @@ pub table Setting | title: Str              | tree: Plant    | x: F32 | scale: F
   horn_wall       | "A wall of horns"       | :monkey_puzzle | 114    | 0.76       | 0.8
   call            | "The call"              | :monkey_puzzle | 56     | 0.84       | 0.8
   race            | "The race"              | :monkey_puzzle | 96     | 0.95       | 0.8
+  ambush          | "The ambush"            | :monkey_puzzle | 59     | 0.86       | 0.86
+  locked_horns    | "Locked horns"          | :monkey_puzzle | 54     | 0.8        | 0.82
+  club            | "The club"              | :monkey_puzzle | 105    | 0.9        | 0.82
 }
 
 // The scene that belongs to one species alone.
@@ -58,7 +62,10 @@ pub table own_scene(kind: Species) -> Setting? {
   :styracosaurus   => :horn_wall
   :parasaurolophus => :call
   :gallimimus      => :race
-  else             => none
+  :tyrannosaurus   => :ambush
+  :triceratops     => :locked_horns
+  :ankylosaurus    => :club
+  :diplodocus      => none
 }
 
 pub fn Setting.pose(self) -> Pose {
@@ -82,6 +89,9 @@ pub fn Setting.pose(self) -> Pose {
     :horn_wall => Pose { bow: 0.3, lunge: 0.5, swing: -0.55 }
     :call => Pose { rear: 0.3, lift: 0.9, gape: 1.3 }
     :race => Pose { run: 1, leap: 0.6, lunge: 0.3, gape: 0.6 }
+    :ambush => Pose { run: 1, leap: 0.3, lunge: 0.5, gape: 1.4, lift: 0.2 }
+    :locked_horns => Pose { bow: 0.5, lunge: 1, swing: 0.4 }
+    :club => Pose { swing: -0.62, lunge: 0.5, gape: 0.8, lift: 0.3 }
   }
 }
 
@@ -127,6 +137,9 @@ pub fn Setting.compose(self, edit scene: Sketch, body: Anatomy) {
     :horn_wall => blue.horn_wall(edit scene)
     :call => blue.call(edit scene, mouth, cast.of(self).map(cast.Player.mouth))
     :race => blue.race(edit scene)
+    :ambush => violet.ambush(edit scene)
+    :locked_horns => violet.locked_horns(edit scene)
+    :club => violet.club(edit scene, hips, tail_tip)
   }
 
   land.gatepost(edit scene, @tree)
