@@ -7,6 +7,7 @@ import ./art/sketch
 import ./figures/species { Species }
 import ./layout { Area, Layout }
 import ./overview
+import ./story/itinerary
 import ./viewpoint
 import ./world { World }
 
@@ -48,7 +49,7 @@ pub fn obey(order: Order) {
     :hurry => @world.is_hurried = not @world.is_hurried
     :show_all => @world.shows_all = not @world.shows_all
     :shake => @world.shake()
-    :begin_again => @world = World(@seed + 1)
+    :begin_again => @world = World(itinerary.next_pebble(@seed))
     :choose(animal) => @world.choose(animal)
     :earlier => @world.slide_to(viewpoint.middle_before(@world.goal()))
     :later => @world.slide_to(viewpoint.middle_after(@world.goal()))

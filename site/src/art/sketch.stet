@@ -122,6 +122,10 @@ pub fn Sketch.fit(edit self, scene: SceneId) -> List<Mark> {
     fitted += retouched(edit @chance, @marks_in(layer.pigment, band), layer.grains)
   }
 
+  prove every plan in @planned {
+    if plan.is_kept() { is_among(plan.mark, fitted) }
+  }
+
   fitted
 }
 

@@ -98,6 +98,9 @@ pub fn Setting.pose(self) -> Pose {
 pub fn Setting.place(self) -> Placement { Placement { at: vec2(@x, sketch.ground), scale: @scale } }
 
 pub fn Setting.compose(self, edit scene: Sketch, body: Anatomy) {
+  // Any dinosaur that isn't in the cast has the host's own body.
+  claim never uses Species.anatomy except [cast.Player.figure]
+
   (host, sitting) = (Figure(body, @pose()), Sitting { place: @place(), tone: @tone })
   if self == :bones {
     skeleton.paint(edit scene, host, sitting)

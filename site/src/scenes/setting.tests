@@ -95,7 +95,7 @@ test "every scene that a story can come to is paid for, whatever the seed" (seed
     }
 
     for kind in hosts {
-      expect overspent(itinerary.setting_of(number, kind), kind, seed, number) == []
+      expect overspent(itinerary.setting_of(seed, number, kind), kind, seed, number) == []
     }
   }
 }

@@ -55,6 +55,15 @@ pub type Story {
   claim @mural.open_scene <= strata.last_scene + 1
   claim (@act is :pocketing | :ended) == (@mural.open_scene > strata.last_scene)
   claim @mural.pebble.grains.size == (strata.last_scene + 1) * grains_per_scene
+  // Each life after the first has a host that passed the river for it, chosen or not.
+  claim @hosts.size <= 5 and every life in 1..@hosts.size {
+    itinerary.passersby(strata.band_of(life * 4)).has(@hosts[life])
+  }
+  claim @hosts.size
+    == min(@mural.open_scene / 4 + (if @act is :parting | :seasons | :parade { 0 } else { 1 }), 5)
+  claim if @act is :parting | :seasons | :parade {
+    @mural.open_scene % 4 == 0 and @mural.open_scene > 0
+  }
 
 pub fn Story.new(seed: Int) -> Story {
   mural = Mural(seed)
@@ -72,7 +81,7 @@ pub fn Story.host_of(self, scene: SceneId) -> Host {
 // This is none for the child's scene.
 pub fn Story.setting_of(self, scene: SceneId) -> Setting? {
   :animal(kind) = @host_of(scene) else return none
-  itinerary.setting_of(scene, kind)
+  itinerary.setting_of(@seed, scene, kind)
 }
 
 // The child has no gizzard, but she rattles the pebble in her mittens with her other finds.
@@ -91,8 +100,7 @@ pub fn Story.progress(self) -> F32 {
 // Sends an animal to the pebble, if it's one of those that are passing now.
 pub fn Story.choose(edit self, animal: Species) {
   if @act != :parade or not @passersby().has(animal) { return }
-  @hosts.push(animal)
-  @begin_next_act()
+  @begin_next_act(chosen: animal)
 }
 
 // `shaking` multiplies the gizzard's own vigor.
@@ -140,19 +148,26 @@ fn Story.next_act(self) -> Act {
 fn Story.plan(self) -> List<Mark> {
   var plan = Sketch(@seed, @scene())
   match @host_of(@scene()) {
-    :animal(kind) => itinerary.setting_of(@scene(), kind).compose(edit plan, kind.anatomy())
+    :animal(kind) => itinerary.setting_of(@seed, @scene(), kind).compose(edit plan, kind.anatomy())
     :child => today.compose(edit plan, @hosts)
   }
 
   plan.fit(@scene())
 }
 
-fn Story.begin_next_act(edit self) {
+// A parade ends with someone chosen, and no other act does.
+fn Story.begin_next_act(edit self, chosen: Species? = none) {
   proved require @painter.is_done()
+  proved require if chosen is some(animal) {
+    @act == :parade and @passersby().has(animal)
+  } else {
+    @act != :parade
+  }
 
   act = @next_act()
   if act == :painting { @painter = Painter(@plan()) }
   if @act == :drying { @mural.finish_scene() }
+  if chosen is some(animal) { @hosts.push(animal) }
   if act.surroundings != @act.surroundings {
     @gizzard = Gizzard(@seed +% @mural.pebble.worn +% Int(act), @mural.pebble)
     @moved = @time

@@ -88,3 +88,60 @@ test "no speck of the first scene lands below the wall" {
     outlines.discs([stroke.mark]).all(disc => disc.at.y - disc.radius > sketch.height)
   }) == 0
 }
+
+test "the hunt is the sixth scene, and is paid for by the green band's specks from 4,000 to 4,800" {
+  var story = Story(1)
+  play_until(edit story, :parade)
+  story.choose(:allosaurus)
+  for _ in 0..2 {
+    play_until(edit story, :walk)
+    play_until(edit story, :painting)
+  }
+
+  expect story.setting_of(story.scene()) == :hunt and story.mural.pebble.worn == 4000
+  play_until(edit story, :drying)
+  expect story.mural.pebble.worn == 4800
+  expect Set.of(story.mural.strokes_of(5).map(stroke => stroke.pigment))
+    == Set.of([strata.Pigment.malachite, :turquoise, :orpiment])
+}
+
+test "an animal that takes the pebble unasked gets the very strokes that it would if chosen" {
+  set_time_limit(2m)
+  var waited = Story(each(1, 2, 3))
+  play_until(edit waited, :parade)
+  var chosen = copy waited
+  play_until(edit waited, :parting)
+  chosen.choose(waited.hosts[1])
+  play_until(edit chosen, :parting)
+  expect waited.setting_of(5) == setting.own_scene(waited.hosts[1])
+  expect waited.mural.strokes.map(stroke => stroke.mark)
+    == chosen.mural.strokes.map(stroke => stroke.mark)
+}
+
+test "each scene is painted as its caption says, and its host walks into the pose without a jump" {
+  set_time_limit(5m)
+  choice = each(0..3)
+  var story = Story(choice)
+  for scene in 0..strata.last_scene {
+    if scene is 4 | 8 | 12 | 16 {
+      play_until(edit story, :parade)
+      story.choose(story.passersby()[choice])
+    }
+
+    play_until(edit story, :walk)
+    var arriving = staging.actors(story)[0]
+    while story.act == :walk {
+      arriving = staging.actors(story)[0]
+      story.step(1.0 / 60.0)
+    }
+
+    sitting = outlines.discs(staging.actors(story)[0].silhouette())
+    expect outlines.discs(arriving.silhouette()).all(disc => disc.overhang(sitting) < 0.1)
+
+    play_until(edit story, :drying)
+    var plan = Sketch(choice, scene)
+    captioned = story.setting_of(scene) else panic("only the child has no setting")
+    captioned.compose(edit plan, story.hosts[scene / 4].anatomy())
+    expect story.mural.strokes_of(scene).map(stroke => stroke.mark) == plan.fit(scene)
+  }
+}
