@@ -59,9 +59,21 @@ main:has(#sorry) h1 { color: inherit; }
 #caption { grid-area: caption; align-self: center; }
 #caption h2 { margin: 0; font: italic 400 clamp(16px, 2vw, 23px) / 1.25 var(--font-heading); }
 #caption p { margin: 3px 0 0; color: #bba98f; font-size: clamp(12px, 1.5vw, 14px); line-height: 1.3; font-variant-numeric: tabular-nums; }
-#caption button { margin: 5px 8px 0 0; }
 
-#tools { grid-area: tools; display: flex; align-items: center; gap: 4px; margin-right: 20px; }
+/* The time left is beside the question, or over "Back to now" while the choice is waiting. */
+#caption:has(#choices) { display: grid; grid-template-columns: auto 1fr; gap: 4px 10px; max-width: 460px; }
+#tools #countdown { position: absolute; inset: auto 0 calc(50% + 24px); }
+#countdown { display: flex; align-items: center; gap: 4px; color: #bba98f; font-size: 12px; line-height: 1; }
+#countdown progress { flex: 1; width: 0; height: 5px; margin: 0; }
+#countdown span { width: 2em; text-align: right; white-space: nowrap; font-variant-numeric: tabular-nums; }
+
+/* The three names share one row, however narrow, and a long title wraps under its name. */
+#choices { grid-column: 1 / -1; display: flex; gap: 4px; }
+#choices button { flex: 1 1 auto; flex-direction: column; gap: 0; min-width: min-content; height: auto; min-height: 40px; padding: 2px 3px; line-height: 1.15; white-space: normal; }
+#choices strong { font-size: clamp(12px, 1.6vw, 15px); font-weight: 600; }
+#choices small { color: inherit; font-size: clamp(12px, 1.5vw, 14px); font-style: italic; font-weight: 400; }
+
+#tools { grid-area: tools; position: relative; display: flex; align-items: center; gap: 4px; margin-right: 20px; }
 #tools [aria-pressed="true"] { color: #1d1714; background: #c9a25e; }
 
 /* On a tall screen the wall keeps a whole scene in view, and the window goes below it. */
@@ -76,5 +88,6 @@ main:has(#sorry) h1 { color: inherit; }
   #window { place-self: center; margin: 0; }
   #caption { padding: 0 12px; text-align: center; }
   #caption h2 { font-size: 19px; }
+  #caption:has(#choices) { box-sizing: border-box; width: 100%; justify-self: center; }
   #tools { justify-content: end; margin: 0 12px; }
 }

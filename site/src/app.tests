@@ -51,7 +51,7 @@ test "seasons pass, three animals come by, and the one that's touched is painted
   expect sky.b > sky.r and count(wall_colors(tab, 30, 88, 70, 10), :plaster) > 0
 
   skip_to(tab, "Who will swallow it?")
-  expect tab.texts(css("#caption button")) == ["Allosaurus", "Brachiosaurus", "Stegosaurus"]
+  expect tab.texts(css("#caption button strong")) == ["Allosaurus", "Brachiosaurus", "Stegosaurus"]
   for x in [30.0, 74.0, 118.0] { expect brightness(wall_color(tab, x, 55)) < 110 }
   tab.point_at(css("#wall"), 552.0, 228.0)
   tab.pointer_down()

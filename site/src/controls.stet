@@ -2,7 +2,10 @@
 import icons { Icon }
 import ./art/sketch
 import ./caption { Caption }
+import ./figures/species { Species }
+import ./scenes/setting
 import ./session { Order }
+import ./story/story { Act }
 
 pub view Wall() {
   <div
@@ -66,22 +69,49 @@ pub view Legend() {
 
   <div id="caption">
     <h2 aria-live="polite">{@caption.title}</h2>
-    if session.choices.is_empty() { <p>{@caption.detail}</p> }
-    for animal in session.choices key animal.name {
-      <button
-        class="small primary"
-        disabled={not session.world.is_settled()}
-        on.click={session.obey(:choose(animal))}
-      >
-        {animal.title}
-      </button>
+    if session.choices.is_empty() {
+      <p>{@caption.detail}</p>
+    } else {
+      <Countdown/>
+      <div id="choices">
+        for animal in session.choices key animal.name { <Choice animal={animal}/> }
+      </div>
     }
   </div>
+}
+
+view Countdown() {
+  seconds = session.world.seconds_to_choose() else return
+
+  <div id="countdown">
+    <progress
+      aria-label="Time left to choose"
+      max={F64(Act.parade.seconds)}
+      value={F64(seconds)}
+    ></progress>
+    <span aria-hidden="true">"{seconds.ceil().to_int_clamped()} s"</span>
+  </div>
+}
+
+view Choice(animal: Species) {
+  <button
+    class="small primary"
+    aria-label={animal.title}
+    aria-describedby="scene-of-{animal.name}"
+    disabled={not session.world.is_settled()}
+    on.click={session.obey(:choose(animal))}
+  >
+    <strong>{animal.title}</strong>
+    <small id="scene-of-{animal.name}">
+      {setting.own_scene(animal)?.title else panic("all who pass have a scene")}
+    </small>
+  </button>
 }
 
 pub view Tools() {
   <div id="tools">
     if session.world.is_looking_back() {
+      <Countdown/>
       <button class="primary" on.click={session.obey(:now)}>"Back to now"</button>
     } else if session.world.story.act == :ended {
       <button

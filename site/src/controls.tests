@@ -1,5 +1,5 @@
 // Tests that a press does what the viewer meant by it. None of them needs the picture.
-import test_tabs { BoundingBox, BrowserTab, css, wait }
+import test_tabs { BoundingBox, BrowserTab, becomes_true, css, wait }
 import ./looking { hurry_to, open_world, title }
 
 with test_tabs
@@ -83,6 +83,121 @@ fn toggles_on_each_screen(tab: BrowserTab) -> List<BoundingBox> {
     tab.resize(width, height)
     tab.bounding_boxes(css("#tools [aria-pressed]"))
   })
+}
+
+fn seconds_left(tab: BrowserTab) -> F64 {
+  expect tab.is_visible(css("progress")) and tab.attribute(css("progress"), "max") == "16"
+  tab.value(css("progress")).to_float() else panic("a bar's value is a number")
+}
+
+test "the time to choose runs out with the story, and whoever takes the pebble gets its own scene" {
+  set_time_limit(8m)
+  tab = open_world()
+  expect tab.count(css("progress")) == 0
+  hurry_to(tab, "Summer comes to the river")
+  expect becomes_true(10s, () => title(tab) == the_choice)
+  expect seconds_left(tab) >= 15.5
+  wait(8s)
+  half = seconds_left(tab)
+  expect 7.5 <= half <= 8 and tab.texts(css("#countdown")) == ["8 s"]
+
+  tab.click("Pause")
+  wait(1m)
+  expect seconds_left(tab) == half
+  look_back(tab)
+  tab.click("Pause")
+  wait(1m)
+  expect seconds_left(tab) == half
+  tab.click("Back to now")
+  expect seconds_left(tab) == half
+
+  wait(7s)
+  expect title(tab) == the_choice and seconds_left(tab) <= 1
+  wait(2s)
+  expect title(tab) == "Stegosaurus comes down to the water" and tab.count(css("progress")) == 0
+  hurry_to(tab, "Stegosaurus: A tail full of spikes")
+}
+
+fn is_within(inner: BoundingBox, outer: BoundingBox) -> Bool {
+  outer.x <= inner.x
+    and inner.x + inner.width <= outer.x + outer.width
+    and outer.y <= inner.y
+    and inner.y + inner.height <= outer.y + outer.height
+}
+
+fn overlaps(a: BoundingBox, b: BoundingBox) -> Bool {
+  a.x < b.x + b.width and b.x < a.x + a.width and a.y < b.y + b.height and b.y < a.y + a.height
+}
+
+const offers: List<List<Text>> = [
+  [
+    "Allosaurus",
+    "The hunt",
+    "Brachiosaurus",
+    "The highest leaves",
+    "Stegosaurus",
+    "A tail full of spikes",
+  ],
+  ["Amargasaurus", "Guarding the calf", "Spinosaurus", "Fishing", "Iguanodon", "Up on two legs"],
+  ["Styracosaurus", "A wall of horns", "Parasaurolophus", "The call", "Gallimimus", "The race"],
+  ["Tyrannosaurus", "The ambush", "Triceratops", "Locked horns", "Ankylosaurus", "The club"],
+]
+
+test "on any screen, each name comes with its scene's title, and they and the time left cover nothing" {
+  set_time_limit(10m)
+  tab = open_world()
+  for offer in offers {
+    hurry_to(tab, the_choice)
+    expect tab.texts(css("#choices strong, #choices small")) == offer
+    for (width, height) in [(568, 320)][..] + screens.reversed() {
+      tab.resize(width, height)
+      parts = tab.bounding_boxes(css("#choices button, #countdown, h2"))
+      rest = tab.bounding_boxes(css("#wall, #strip, #window, #tools button"))
+      expect parts.size == 5 and tab.bounding_box(css("progress")).width > 50
+      for k, part in parts {
+        expect is_within(part, tab.bounding_box(css("main")))
+        expect not (parts[..k] + rest).any(other => overlaps(part, other))
+      }
+
+      words = tab.bounding_boxes(css("#choices strong, #choices small"))
+      for k, word in words { expect is_within(word, parts[2 + k / 2]) }
+    }
+
+    // It's now 320 pixels wide.
+    click_in(tab, tab.bounding_box(offer[2]), 0.5)
+    expect title(tab) == "{offer[2]} comes down to the water"
+  }
+}
+
+// Chooses the last of each three, and then reads the caption of every scene.
+fn titles_of_a_mural(tab: BrowserTab) -> List<Text> {
+  for offer in offers {
+    hurry_to(tab, the_choice)
+    tab.click(offer[4])
+  }
+
+  hurry_to(tab, the_end)
+  List.filled_by(21, scene => {
+    looking.slide_to(tab, scene * 160 + 80, drawn: 0s)
+    title(tab)
+  })
+}
+
+test "another pebble changes the first or third scene of every chosen life, and nothing else" {
+  set_time_limit(20m)
+  tab = open_world()
+  before = titles_of_a_mural(tab)
+  tab.click("Back to now")
+  wait(1500ms)
+  tab.click("Find another pebble")
+  after = titles_of_a_mural(tab)
+  expect before[17..20]
+    == ["Ankylosaurus: The club", "Ankylosaurus: A new star", "Ankylosaurus: Under the silt"]
+  expect after[..4] == before[..4] and after[18..] == before[18..]
+  for first in [4, 8, 12, 16] {
+    expect after[first] != before[first] or after[first + 2] != before[first + 2]
+    expect after[first + 1] == before[first + 1] and after[first + 3] == before[first + 3]
+  }
 }
 
 test "a right click on a passing shadow chooses nobody, where a left click does" {

@@ -85,6 +85,11 @@ pub fn World.choices(self) -> List<Species> {
   if @story.act == :parade and not @is_looking_back() { @story.passersby() } else { [] }
 }
 
+// This goes by the story's own clock, so it waits and hurries whenever the story does.
+pub fn World.seconds_to_choose(self) -> F32? {
+  if @story.act == :parade { @story.act.seconds - @story.elapsed } else { none }
+}
+
 pub fn World.choose(edit self, animal: Species) {
   if not @is_settled() { return }
   @story.choose(animal)
