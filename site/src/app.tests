@@ -1,5 +1,5 @@
 import shading { vec2 }
-import test_tabs { BrowserTab, TestColor, css, open_tab, wait }
+import test_tabs { BrowserTab, TestColor, becomes_true, css, open_tab, wait }
 import ./looking {
   brightness, colors_of, count, detail, let_pass, open_world, skip_to, skip_to_choice, slide_to,
   spent, title, wall_color, wall_colors,
@@ -97,6 +97,47 @@ test "shadows and clouds show the plates, sail, crest and frills that tell their
     expect cloud.g > cloud.r > cloud.b + 10
   }
 }
+
+test "a fish and two locked heads can be made out, and are the same at the end as when they dried" {
+  set_time_limit(40m)
+  tab = open_world()
+  for name in ["Allosaurus", "Spinosaurus"] {
+    looking.hurry_to(tab, "Who will swallow it?")
+    tab.click(name)
+  }
+
+  looking.hurry_to(tab, "Spinosaurus: Fishing")
+  expect becomes_true(1m, () => spent(tab) == 8000)
+  let_pass(tab, 3s)
+  dried = wall_colors(tab, 30, 0, 130, 100) + wall_colors(tab, 116, 30, 12, 24)
+  expect is_gold(wall_color(tab, 120.5, 45.5)) and is_gold(wall_color(tab, 104, 80))
+  expect brightness(wall_color(tab, 116, 37)) < 80  // That's the snout that holds the first.
+
+  for name in ["Gallimimus", "Triceratops"] {
+    looking.hurry_to(tab, "Who will swallow it?")
+    tab.click(name)
+  }
+
+  // Just after the fortieth speck has landed, the host has its lowered face and its frill.
+  looking.hurry_to(tab, "Triceratops: Locked horns")
+  expect becomes_true(1m, () => spent(tab) >= 13_640)
+  let_pass(tab, 1.5s)
+  expect [wall_color(tab, 78, 75), wall_color(tab, 75.5, 59)].all(
+    color => looking.hue(color) == :violet
+  )
+
+  skip_to(tab, "This is what the pebble paid for")
+  slide_to(tab, 17 * 160 + 80)
+  [host, between, rival] =
+    [78.0, 86.0, 94.0].map(x => brightness(wall_color(tab, x, 76))) else panic("three")
+  expect host + 30 < rival and rival + 30 < between
+
+  slide_to(tab, 9 * 160 + 80)
+  expect title(tab) == "Spinosaurus: Fishing"
+  expect wall_colors(tab, 30, 0, 130, 100) + wall_colors(tab, 116, 30, 12, 24) == dried
+}
+
+fn is_gold(color: TestColor) -> Bool { color.r > 220 and color.g > 170 and color.b < 110 }
 
 test "a pause stops the wear, and a shake quickens it" {
   set_time_limit(8m)

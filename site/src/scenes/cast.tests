@@ -1,6 +1,8 @@
 // Tests of each host's own scene: who is in it, what can be seen of them, and what they're doing.
 import ../figures/outlines { Disc, discs, unstyled }
 import ../rules/mark { Mark }
+import ../rules/strata { Band }
+import ../story/itinerary
 
 const owners: List<Species> = Species.all.filter(kind => setting.own_scene(kind) is not none)
 
@@ -90,6 +92,20 @@ test "nothing hides the host's head, or what tells its species" (seed: Int) {
     expect hidden_share(sitter.head(), rest, 0.05) == 0
     telling = sitter.place.marks(setting.telling_parts(kind, sitter.figure))
     expect hidden_share(telling.filter(part => not sitter.head().has(part)), rest, -0.03) == 0
+  }
+}
+
+test "nor does the tree at the end of the scene before hide any head" (seed: Int) {
+  set_time_limit(5m)
+  for band in Band.all {
+    for kind in itinerary.passersby(band) {
+      var before = Sketch(seed, 4)
+      itinerary.life(seed, band, kind)[0].compose(edit before, kind.anatomy())
+      overhang = Placement { at: vec2(-sketch.width, 0) }.marks(before.fit(4))
+        .filter(mark => max(mark.from.x, mark.to.x) > 0 and mark.style.brush is not :flat | :wash)
+      heads = (others(kind) + [host(kind)]).flat_map(Placed.head)
+      expect hidden_share(heads, overhang, -100) == 0
+    }
   }
 }
 
