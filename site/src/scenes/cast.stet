@@ -42,7 +42,7 @@ pub fn of(setting: Setting) -> List<Player> {
     ]
     :guarding => [
       player(:spinosaurus, 124, 85, -0.6, Pose { rear: 0.4, lunge: -0.6, gape: 1.1, swing: 0.2 }),
-      player(:amargasaurus, 32, 91, 0.3, Pose { lift: 0.6, gape: 0.8, stride: 0.6 }),
+      player(:amargasaurus, 28, 84, 0.28, Pose { lift: 0.2, gape: 0.8, stride: 0.6 }),
     ]
     :horn_wall => [
       player(:styracosaurus, 43, 85, -0.64, braced),

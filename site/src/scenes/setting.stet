@@ -13,9 +13,9 @@ import ./cast
 import ./far_places
 import ./lowlands
 import ./nights
+import ./own/blue
 import ./own/green
 import ./own/red
-import ./own/blue
 import ./own/violet
 import ./partings
 
@@ -113,6 +113,8 @@ pub fn Setting.compose(self, edit scene: Sketch, body: Anatomy) {
   mouth = sitting.place.point(host.mouth)
   (hips, tail_tip) = (sitting.place.point(body.hips.xy()), sitting.place.point(host.spine[0].from))
   hand = sitting.place.point(host.near_limbs[host.near_limbs.size - 1].to)
+
+  // An animal that's wading casts no patch of shade.
   if self != :fishing { land.footing(edit scene, sitting.place.at, 36 * @scale) }
   match self {
     :fern_plain => lowlands.fern_plain(edit scene, body)

@@ -31,9 +31,9 @@ pub fn guarding(edit scene: Sketch) {
     scene.add(:accent, shapes.sweep(at - reach, at + reach, 0, mix(0.5, 1.5, near), glow))
   }
 
-  land.grow(edit scene, Planting { ..palms, level: 70, height: 46, from: 22, to: 56 })
+  land.grow(edit scene, Planting { ..palms, level: 67, height: 44, from: 22, to: 56 })
   land.grow(edit scene, Planting { ..palms, level: 70, height: 34, from: 128, to: 154 })
-  for x in [F32(14), 38, 80, 142] { reeds(edit scene, vec2(x, 74), 8, 0.42, -3) }
+  for x in [F32(80), 142] { reeds(edit scene, vec2(x, 74), 8, 0.42, -3) }
   for x in [F32(56), 68, 79, 128, 139, 151] {
     reeds(edit scene, vec2(x, 102), scene.between(11, 16), 0.9, 3)
   }
