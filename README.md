@@ -38,13 +38,16 @@ These are **proved**:
 - **The stone only shrinks.** A stroke takes exactly one grain, until none is left, and changes nothing else about the stone. With fewer grains, every corner is nearer the middle. None is ever inside the core, and with no grains left they're all on it (rules/pebble.stet).
 - **Finished scenes stay finished.** A finished scene keeps exactly the strokes that it had, and no grain comes back, however many changes follow. That holds for every method of Mural, Story and World, even one that's added later. The strokes are in order of scene, and the ones that are looked up for a scene are all of its own and no others (rules/mural.stet).
 - **No scene is left half painted.** Each gets the next 800 grains, and isn't finished until they're all spent. Nothing is worn between scenes or by the river, and the child pockets the stone only when all 21 are finished and it's a bare core (story/story.stet).
-- **Nothing that's planned for the wall is left out.** When a scene's plan is fitted to its grains, every mark is kept, unless it's off the wall (art/sketch.stet). The painter paints the marks that it's given once each, in turn (story/painter.stet).
+- **Each host has a life of its own.** With any pebble, a chosen life's second scene is its host's own, no scene is another species' own, and none comes twice. The first and third are two of the age's three, in order, and don't depend on who is chosen. The last life's third is "A new star". The next pebble has another pair in each life (story/itinerary.stet).
+- **No strangers.** Every host after the Diplodocus passed the river for its life, whether it was chosen or not (story/story.stet). So did every species in the cast of its scenes (story/itinerary.stet), and a scene looks up no species but those in its cast (scenes/setting.stet).
+- **No animal loses a stroke.** When a scene's plan is fitted to its grains, every mark that's planned as an animal's is kept, wherever it is. So is all the scenery, unless it's off the wall (art/sketch.stet). The painter paints the marks that it's given once each, in turn (story/painter.stet).
 - **The stone has one scale in the round window, and one on the wall.** On the wall it's always its present age. In the window, only sliding back changes its age, and never to one that hasn't come (render/window.stet and render/studio.stet).
 
 The proofs **stop** here:
 
 - They're about those records, and the scale and age that the shader is given. None is about pixels.
 - They don't say where a stroke is, or that the marks which the painter is given are the scene's plan.
+- They don't say that an animal's marks are planned as an animal's, that the life which is painted and captioned is the itinerary's, or that "Find another pebble" takes the next pebble. Those are tested.
 - They don't say that the story moves on. One that stood still would keep them all.
 - They cover what's done to a world, while the page could still swap its world for another. It's proved to make one only in `first_world`, and on the order to begin again. Nothing proves that the first is called only as the page loads, or that only "Find another pebble" gives that order.
 
@@ -52,14 +55,17 @@ That the pebble can pay for a plan is **checked at run time**, as each scene beg
 
 These are **only tested**:
 
-- Animals read from their first strokes. For every species in every kind of scene, the body, head and legs are all among the first thirty, and so is the whole child. The plates, sail, frill, crest, horns or club that tell a species are begun by the thirtieth and whole by the fortieth, whose speck flies within four seconds. Only fine things such as teeth and small spines are then missing from the outline. That they look like their species was judged by eye.
+- Animals read from their first strokes. For every species in every shared scene, and in its own, the body, head and legs are all among the first thirty, and so is the whole child. The plates, sail, frill, crest, horns or club that tell a species are begun by the thirtieth and whole by the fortieth, whose speck flies within four seconds. Only fine things such as teeth and small spines are then missing from the outline. That they look like their species was judged by eye.
+- In a host's own scene, the bodies, heads and legs of the other dinosaurs come after the host's and before any scenery. They're paler than the host, every head shows, and nothing covers the middle of the host's head or of what tells its species. Each scene has a test of its action, such as that the club touches a shin, and the host's shadow walks into the very pose that's painted. That the action is plain, and the landscape handsome, was judged by eye.
+- A portrait, a skeleton, a cloud and a pterosaur keep all their strokes even when they're put off the wall. As before, a small or distant animal is planned without its teeth and small spines.
+- Each name on offer has its title, and they and the time left fit on screens from 320 to 1280 pixels wide, clear of the wall and the other buttons. The time waits through a pause and a look back.
 - A finished scene looks the same ever after. A thousand pixels of each of the 21, and a hundred of its miniature, are exactly the same at the end as when it dried. In the whole mural, whose rows move as it grows, a hundred pixels of each earlier scene are the same before and after each life. Each small picture looks more like its own scene than any other.
 - No scene covers the one before it. At each of the 20 joins, the foot of the tree stays exactly the same, and no dark paint gets paler.
 - The stone on the wall is drawn at its size, to within a pixel, each of the six times that it lies by the river, and looking back doesn't change that. It's no larger in the child's hand. It isn't measured as it rolls, or inside an animal.
 - An animal is the same wherever it's seen. Its shadow has the outline of its finished portrait, in one piece, in any pose. A cloud, or a young or distant animal, lacks only fine things such as teeth and small spines, and no cloud hides another.
 - The stone in the window never grows as the story goes on, and has one size at each age. It stays clear of the rim, and at first it just fills its dotted outline. Only sliding back makes it younger, so opening the whole mural leaves it as it is.
 - The empty miniature has 21 even cells, on screens from 320 to 1280 pixels wide.
-- Every stroke is on the wall, at least in part, with any host and with generated seeds. Telling which marks are off it is only tested too.
+- Every stroke is on the wall, at least in part, with any host and with generated seeds. Telling which scenery is off it is only tested too.
 - Every layer of every scene can pay for its marks, with any host and with generated seeds, and each mark gets the mineral that it waits for.
 - Each life opens in a new color, the story reaches its end, and only a passing animal can be chosen.
 - The picture shows what the records say. Tests on a GPU look for the pebble, the stones, the shadows, the river, the snow, the specks, the paint, the child and the miniature.
@@ -74,12 +80,12 @@ Where two scenes meet, the later one is painted behind the frayed edge of the ea
 It's all in site/src. Start with rules/mural.stet, and then story/story.stet.
 
 - **rules** has the pebble, its layers and the mural.
-- **story** has the acts, the tumbling stones, and where everyone stands.
-- **figures**, **scenery** and **scenes** plan marks, which have shapes but no colors. **art** fits a plan to the layers that are about to wear away.
+- **story** has the acts, the scenes of each life, the tumbling stones, and where everyone stands.
+- **figures**, **scenery** and **scenes** plan marks, which have shapes but no colors. A host's own scene has its pose in scenes/setting.stet, its other dinosaurs in scenes/cast.stet and its landscape in scenes/own. **art** fits a plan to the layers that are about to wear away.
 - **render** has the shaders. There are no images, and each stroke is a ribbon that its shader cuts to shape.
 - world.stet adds what the viewer can do, and app.stet, session.stet and controls.stet are the page.
 
-The page uses Stet's look, icons, tooltips, shortcuts and extra/gestures. It leaves extra/zoomable, which frames a picture of a fixed size, where this wall grows and is drawn by a camera. It leaves toasts too, since the caption has to stay and to follow the slider.
+The page uses Stet's look, icons, tooltips, shortcuts and extra/gestures. It leaves extra/zoomable, which frames a picture of a fixed size, where this wall grows and is drawn by a camera. It leaves toasts too, since the caption has to stay and to follow the slider. The time left is the browser's own progress bar.
 
     stet prove --thorough
     stet test --thorough --scripts    # takes about 25 minutes, since the GPU is simulated
