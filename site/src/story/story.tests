@@ -145,3 +145,17 @@ test "each scene is painted as its caption says, and its host walks into the pos
     expect story.mural.strokes_of(scene).map(stroke => stroke.mark) == plan.fit(scene)
   }
 }
+
+test "the child's clouds are the five hosts, and not the Tyrannosaurus that the Ankylosaurus met" {
+  set_time_limit(2m)
+  var story = Story(1), plan = Sketch(1, strata.last_scene)
+  hosts: List<Species> = [:diplodocus, :allosaurus, :spinosaurus, :gallimimus, :ankylosaurus]
+  for host in hosts[1..] {
+    play_until(edit story, :parade)
+    story.choose(host)
+  }
+
+  play_until(edit story, :ended)
+  today.compose(edit plan, hosts)
+  expect story.mural.strokes_of(20).map(stroke => stroke.mark) == plan.fit(strata.last_scene)
+}
