@@ -55,10 +55,11 @@ pub fn ambush(edit scene: Sketch) {
   sky.sun(edit scene, vec2(128, 34), 7)
 }
 
-// Its nearest trunks stand in front of the tail, which hasn't yet come out.
+// Its nearest trunks stand in front of the tail, which hasn't yet come out. It starts clear of the
+// join, where so much dark paint would show through the scene before.
 fn wood(edit scene: Sketch) {
   for k in 0..22 {
-    (x, row) = (8 + F32(k % 11) * 4.8 + scene.within(1.5), F32(k / 11))
+    (x, row) = (16 + F32(k % 11) * 4.2 + scene.within(1.5), F32(k / 11))
     trunk = Style { tone: 0.3 + row * 0.16, shade: 0.08, nearness: row - 3.8 }
     radius = scene.between(1.6, 2.6) - row * 0.7
     root = vec2(x, 76 + row * 4)
@@ -70,7 +71,7 @@ fn wood(edit scene: Sketch) {
 
   for k in 0..30 {
     row = F32(k / 10)
-    at = vec2(4 + F32(k % 10) * (7 - row * 0.9), row * 9 + scene.within(3))
+    at = vec2(20 + F32(k % 10) * (5.4 - row * 0.8), row * 9 + scene.within(3))
     boughs = Style { tone: scene.between(0.4, 0.6), shade: -0.1, nearness: -2.5 }
     scene.add(:leaf, shapes.dab(at, scene.between(5, 7.5), boughs))
     scene.add(:leaf, shapes.dab(at + vec2(2, 2), 9, Style {
@@ -80,7 +81,7 @@ fn wood(edit scene: Sketch) {
     }))
   }
 
-  for x in [F32(14), 23] {
+  for x in [F32(16), 24] {
     trunk = Style { tone: 0.66, shade: 0.14, nearness: 1 }
     scene.add(
       :leaf,
