@@ -26,9 +26,23 @@ The first and third are two of the age's other scenes, in that order, and "A new
 | Choose who swallows it next | Touch one of the three passing shadows, or its name, which comes with the title of its own scene. A bar shows the 16 seconds running out, and waits whenever the story does. If they run out, one takes it anyway, and lives just as if it had been chosen. |
 | See the stone at any age | Drag the wall, turn the wheel, slide along the miniature, or press ← and → to go from scene to scene. The story waits, and Escape goes back to it, though it first closes any tooltip. |
 | Make the specks fly faster | Touch the round window, or press S. |
-| Pause, hurry, or see the whole mural | Use the three buttons, or press P, H or W. |
+| Pause, hurry, or see the whole mural | Use the first three small buttons, or press P, H or W. |
+| Leave a handprint | Use the fourth, or press M, while a scene is being painted. |
 
 For a moment after you come back to now, nobody can be chosen and no new pebble can be found, so a double click does neither. Nothing is saved, so a reload starts with a new pebble.
+
+## A handprint
+
+**A hand can be left while a scene's specks are flying, one to a scene,** from its first speck until its last two seconds or so. The pebble pays for it, with twelve specks that would have gone to retouching. So it has the color that's wearing away just then, and the scene loses nothing that was planned for it.
+
+The button is dimmed, and M does nothing:
+
+- once the scene has its hand, or one is on the way
+- when too few specks are left to spare, and while the scene dries
+- by the river, while the host walks to its next scene, and at the end
+- while you look back or see the whole mural, since a finished scene stays finished
+
+The hand is there within five seconds, and usually two. It waits for a scene's first forty strokes, which are the host's. A press in a pause is kept until the story goes on. It goes in the emptiest place that's clear of every animal, the child, the round window and the tree of the scene before. It's dark with a pale edge by day, and pale with a dark edge by night. Another pebble starts with no hands.
 
 ## Its rules
 
