@@ -2,7 +2,7 @@
 import shading { Vec2, direction, mix, vec2, vec3 }
 import ../../art/shapes
 import ../../art/sketch { Coat, Sketch }
-import ../../rules/mark { Style }
+import ../../rules/mark { Mark, Style }
 import ../../scenery/land { Planting }
 import ../../scenery/motion
 import ../../scenery/plants
@@ -175,32 +175,88 @@ pub fn tail_spikes(edit scene: Sketch, hips: Vec2, tip: Vec2) {
   sky.cloud(edit scene, vec2(92, 35), 11)
 }
 
-// It's laid up bed by bed. Each of the lower beds is in two parts, with the opening between them.
+// These all run from the left foot to the right: the arch's skyline, its opening, and its middle.
+const arch_top = [
+  vec2(9, 80), vec2(15, 59), vec2(13.5, 47), vec2(19, 43), vec2(22, 28), vec2(32, 25.5),
+  vec2(37, 16), vec2(50, 14), vec2(55, 9.5), vec2(74, 8.5), vec2(83, 12.5), vec2(97, 10.5),
+  vec2(116, 11.5), vec2(120, 17), vec2(135, 19.5), vec2(143, 33), vec2(153, 39), vec2(159, 80),
+]
+
+const arch_opening = [
+  vec2(30, 80), vec2(26.5, 63), vec2(32, 53), vec2(34, 43), vec2(44, 37), vec2(49, 29),
+  vec2(63, 27), vec2(72, 21.5), vec2(92, 20.5), vec2(103, 25.5), vec2(116, 27), vec2(124, 38),
+  vec2(134, 43), vec2(141, 61), vec2(137, 80),
+]
+
+const arch_middle = [
+  vec3(19, 82, 8), vec3(21, 57, 4), vec3(28, 35, 7), vec3(52, 19, 6.5), vec3(82, 15.5, 1.5),
+  vec3(108, 17, 5.5), vec3(131, 28, 8), vec3(147, 48, 7), vec3(148, 82, 8),
+]
+
+// Where each seam between its beds starts, and how long that is.
+const arch_beds = [
+  vec3(14, 67, 9), vec3(19, 57, 10), vec3(15, 47, 12), vec3(25, 36, 16), vec3(34, 25, 18),
+  vec3(48, 16, 28), vec3(88, 17, 28), vec3(114, 24, 21), vec3(128, 37, 17), vec3(144, 50, 10),
+  vec3(142, 60, 11),
+]
+
+// The rest of the scene is drawn by the same dice, and its brushwork goes by each stroke's turn. So
+// that it stays as it is, the arch always takes this many throws, 38 marks of earth and 28 of leaf.
+const arch_throws = 151
+
+// One mass of stone, which is lit from above, stained, bedded and cracked. A few firs stand on it.
 fn arch(edit scene: Sketch) {
-  for bed in reverse 0..19 {
-    y = 12 + F32(bed) * 3.6
-    outer = min(36 + (F32(bed) * 150).sqrt(), 70) + scene.within(2.5)
-    inner = min((F32(max(bed - 2, 0)) * 420).sqrt(), 54 + F32(bed) * 0.4) + scene.within(2.5)
-    rock = Style {
-      tone: 0.26 + F32(bed % 3) * 0.05 + scene.within(0.03),
-      shade: -0.09,
-      nearness: -6,
-    }
+  var chance = copy scene.chance
+  for _ in 0..arch_throws { _ = scene.within(1) }
 
-    for side in [F32(-1), 1] {
-      (from, to) = (vec2(86 + side * inner, y), vec2(86 + side * outer, y + scene.within(0.7)))
-      scene.add(:earth, shapes.line(from, to, 2.3, 2.5, rock))
-    }
+  rock = Style { tone: 0.3, nearness: -6 }
+  middle = shapes.chain(arch_middle, rock)
+  scene.add_all(:earth, middle)
+  scene.add_all(:earth, faces(arch_top, 3.2, Style { ..rock, tone: 0.24, shade: -0.06 }))
+  scene.add_all(:earth, faces(arch_opening.reversed(), 2.4, Style {
+    ..rock,
+    tone: 0.42,
+    shade: 0.12,
+  }))
+
+  stain = Style { ..rock, brush: :sponge, tone: 0.37 }
+  for part in middle {
+    scene.add(:leaf, shapes.curve(part.from, part.via, part.to, part.radii * 0.8, stain))
   }
 
-  for k in 0..14 {
-    x = 54 + F32(k) * 4.9 + scene.within(2)
+  for seam in arch_beds {
+    (from, bed) = (seam.xy(), Style { ..rock, tone: 0.52 })
+    to = from + vec2(seam.z, chance.within(0.8))
+    scene.add(:leaf, shapes.sweep(from, to, chance.within(0.04), 0.3, bed))
+  }
+
+  for notch in [arch_top[5], arch_top[10], arch_top[13]] {
+    (bend, crack) = (notch + vec2(chance.between(0.5, 2), 3), Style { ..rock, tone: 0.62 })
+    scene.add(:leaf, shapes.line(notch + vec2(0, 0.3), bend, 0.36, 0.24, crack))
+    scene.add(:leaf, shapes.line(bend, bend + vec2(-chance.between(0.5, 2), 4), 0.24, 0.04, crack))
+  }
+
+  for root in [vec2(59, 10), vec2(63, 10), vec2(69, 9.6), vec2(108, 11.8)] {
     needles = Style { tone: 0.66, nearness: -6.2 }
-    scene.add_all(
-      :leaf,
-      plants.marks(:conifer, edit scene.chance, vec2(x, 11), scene.between(5, 11), needles),
-    )
-    vine = Style { brush: :comb, tone: 0.62, nearness: -5.8 }
-    scene.add(:leaf, shapes.sweep(vec2(x, 13), vec2(x, scene.between(20, 31)), 0.05, 0.8, vine))
+    scene.add_all(:leaf, plants.marks(:conifer, edit chance, root, chance.between(6, 9), needles))
   }
+}
+
+// A square-cut stroke along each stretch of an outline, with the rock on its right. In a notch it
+// runs on into the rock, so that no sky shows between it and the next.
+fn faces(outline: [Vec2], radius: F32, style: Style) -> List<Mark> {
+  List.filled_by(outline.size - 1, k => {
+    (from, to) = (outline[k], outline[k + 1])
+    heading = (to - from).normalize_or_zero()
+    inward = heading.perpendicular() * radius
+    is_notch = outline.get(k + 2) is some(next) and (next - to).dot(inward) < 0
+    was_notch = k > 0 and (outline[k - 1] - from).dot(inward) < 0
+    start = if was_notch { from - heading * radius } else { from }
+    end = if is_notch { to + heading * radius } else { to }
+    Mark {
+      ..shapes.line(start + inward, end + inward, radius, radius, style),
+      joins_previous: true,
+      joins_next: true,
+    }
+  })
 }
