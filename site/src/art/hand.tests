@@ -1,0 +1,92 @@
+import ../figures/outlines { Disc, discs }
+import ../figures/species { Species }
+import ../rules/strata { SceneId }
+import ../scenes/today
+import ../story/itinerary
+import ./sketch { Sketch }
+
+// The hosts of a mural in which the first, second or third of each three is chosen.
+pub fn hosts_of(pick: Int) -> List<Species> {
+  [Species.diplodocus][..] + [4, 8, 12, 16].map(k => itinerary.passersby(strata.band_of(k))[pick])
+}
+
+pub fn sketch_of(seed: Int, number: SceneId, hosts: [Species]) -> Sketch {
+  var scene = Sketch(seed, number)
+  if hosts.get(number / 4) is some(kind) {
+    itinerary.setting_of(seed, number, kind).compose(edit scene, kind.anatomy())
+  } else {
+    today.compose(edit scene, hosts)
+  }
+
+  scene
+}
+
+pub fn hand_in(scene: Sketch) -> List<Mark> {
+  plan_for(scene.planned) else panic("there's no place for a hand")
+}
+
+test "a hand is in one piece, an eighth of the wall high, and has five digits that stand apart" {
+  hand = print_at(each(places[0], places[77], places[200]), false)
+  (tops, bottoms) = (
+    discs(hand).map(disc => disc.at.y - disc.radius),
+    discs(hand).map(disc => disc.at.y + disc.radius),
+  )
+  expect 11.5 < (bottoms.max() else 0) - (tops.min() else 0) < 13.5
+
+  fill = hand[6..]
+  expect outlines.is_one_piece(fill)
+  for k, finger in fill[..5] {
+    rest = discs(fill[..k] + fill[k + 1..])
+    expect not (Disc { at: finger.to, radius: finger.radius(1) + 1 }).touches(rest)
+  }
+}
+
+type Pick = Int where 0 <= it < 3
+
+test "every scene has a place for a hand, where it touches no animal and nothing covers it" (
+  seed: Int,
+  pick: Pick,
+) {
+  set_time_limit(10m)
+  var overhang = List<Disc>()
+  for number in 0..=strata.last_scene {
+    var scene = sketch_of(seed, number, hosts_of(pick))
+    (hand, painted) = (hand_in(scene), scene.fit(number))
+    animals = discs(scene.planned.filter(plan => plan.is_animal).map(plan => plan.mark))
+    near = (animals + overhang).filter(disc => (disc.at - hand[0].from).length() < disc.radius + 16)
+    for disc in discs(hand) {
+      expect not disc.touches(near)
+      expect 39 < disc.at.x < 150 and 4 < disc.at.y < 67
+    }
+
+    expect painted.all(mark => mark.style.nearness < hand[0].style.nearness)
+
+    // A scene is drawn over the next. Its broad brushes run dry well short of any hand.
+    overhang = discs(
+      Placement { at: vec2(-sketch.width, 0) }.marks(
+        painted.filter(mark => mark.to.x > 150 and mark.style.brush is not :flat | :wash)
+      )
+    )
+  }
+}
+
+test "a hand is pale under the three dark skies, and dark under all the others" {
+  (seed, hosts) = (each(0, 1), hosts_of(0))
+  for number in 0..=strata.last_scene {
+    is_night = hosts.get(number / 4) is some(kind)
+      and itinerary.setting_of(seed, number, kind) is :snow | :night_lake | :comet
+    hand = hand_in(sketch_of(seed, number, hosts))
+    (edge, fill) = (hand[0].style.tone, hand[11].style.tone)
+    expect if is_night { fill < 0.1 and edge > 0.9 } else { fill > 0.9 and edge < 0.1 }
+  }
+}
+
+test "a hand goes on scenery sooner than on an animal, and nowhere if animals fill the wall" {
+  var scene = Sketch(1, 0)
+  scene.add(:figure, shapes.dab(vec2(70, 40), 45, Style {}))
+  for _ in 0..5 { scene.add(:leaf, shapes.dab(vec2(150, 40), 35, Style {})) }
+  expect hand_in(scene).all(mark => mark.from.x > 115)
+
+  scene.add_animal(:accent, [shapes.dab(vec2(150, 40), 35, Style {})])
+  expect plan_for(scene.planned) == none
+}
