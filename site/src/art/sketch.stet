@@ -91,6 +91,17 @@ pub fn Sketch.is_affordable(self, scene: SceneId) -> Bool {
   strata.layers(scene).all(layer => @marks_in(layer.pigment, band).size <= layer.grains)
 }
 
+// The turns of the marks that one layer pays for. Those from `first_spare` on are only retouching.
+pub data Course { first: Size, first_spare: Size, end: Size }
+
+pub fn Sketch.courses(self, scene: SceneId) -> List<Course> {
+  (layers, band) = (strata.layers(scene), strata.band_of(scene))
+  List.filled_by(layers.size, depth => {
+    (first, layer) = (layers[..depth].sum(outer => outer.grains), layers[depth])
+    Course { first, first_spare: first + @marks_in(layer.pigment, band).size, end: first + layer.grains }
+  })
+}
+
 // One mark for each grain of the scene's layers, in the order that they'll wear away. So the sky
 // waits for the pale vein, and the sun for the bright one. Spare grains go to retouching. A plan
 // that costs too much is a bug in its scene, so it's refused and not cut short.

@@ -1,16 +1,35 @@
 // Turns the grinding in the gizzard into strokes on the wall.
 import shading { Vec2 }
+import ../art/hand { stroke_count }
+import ../art/sketch { Course }
 import ../rules/mark { Mark }
 import ../rules/mural { Knock, Mural }
 
 // These come slowly, so that the animal can be watched taking shape.
 const first_broad_strokes = 32
 
-// `strain` is the grinding that hasn't yet knocked anything off, in seconds.
-pub type Painter { marks: List<Mark>, done: Size = 0, strain: F32 = 0 }
+// By this many, the host can be told from any other. A handprint waits for them.
+const hosts_strokes = 40
+
+// `strain` is the grinding that hasn't yet knocked anything off, in seconds. `handprint` isn't
+// among the marks until it's asked for, and then `hand_turn` is where it starts.
+pub type Painter {
+  marks: List<Mark>,
+  courses: List<Course>,
+  handprint: List<Mark>?,
+  hand_turn: Size? = none,
+  done: Size = 0,
+  strain: F32 = 0,
+}
   claim @done <= @marks.size
 
-pub fn Painter.new(take marks: List<Mark>) -> Painter { Painter { marks } }
+pub fn Painter.new(
+  take marks: List<Mark>,
+  take courses: List<Course> = [],
+  take handprint: List<Mark>? = none,
+) -> Painter {
+  Painter { marks, courses, handprint }
+}
 
 // How many marks are still to be painted.
 pub spec fn Painter.waiting(self) -> Int { @marks.size - @done }
@@ -39,6 +58,31 @@ pub fn Painter.grind(edit self, edit mural: Mural, effort: F32, contact: Vec2?, 
     mural.paint(mark, Knock { time, at })
     @done += 1
   }
+}
+
+// The layer that's wearing away, or is just about to, if it still has enough grains to spare.
+fn Painter.course_for_hand(self) -> Course? {
+  soonest = max(@done, hosts_strokes)
+  @courses.first_where(course => {
+    course.first < soonest + stroke_count
+      and max(soonest, course.first_spare) + stroke_count <= course.end
+  })
+}
+
+pub fn Painter.can_add_hand(self) -> Bool {
+  @hand_turn is none and @handprint is not none and @course_for_hand() is not none
+}
+
+// The hand goes in ahead of the rest of its layer, and pushes out the last of that one's
+// retouching.
+pub fn Painter.add_hand(edit self) {
+  if @hand_turn is not none { return }
+  handprint = @handprint else return
+  course = @course_for_hand() else return
+  turn = max(max(@done, hosts_strokes), course.first)
+  @marks =
+    @marks[..turn] + handprint + @marks[turn..course.end - stroke_count] + @marks[course.end..]
+  @hand_turn = turn
 }
 
 fn Painter.effort_for(self, mark: Mark) -> F32 {

@@ -1,4 +1,5 @@
 // The course of events, from one act to the next. staging.stet says how each act looks.
+import ../art/hand
 import ../art/sketch { Sketch }
 import ../chance { Chance }
 import ../figures/host { Host }
@@ -10,7 +11,6 @@ import ../scenes/today
 import ./gizzard { Gizzard }
 import ./itinerary
 import ./painter { Painter }
-import ../rules/mark { Mark }
 
 // What's round the pebble.
 pub type Surroundings = river | gizzard | mittens
@@ -103,6 +103,11 @@ pub fn Story.choose(edit self, animal: Species) {
   @begin_next_act(chosen: animal)
 }
 
+pub fn Story.can_leave_hand(self) -> Bool { @painter.can_add_hand() }
+
+// Asks for a handprint in the scene that's being painted. It comes as the story goes on.
+pub fn Story.leave_hand(edit self) { @painter.add_hand() }
+
 // `shaking` multiplies the gizzard's own vigor.
 pub fn Story.step(edit self, seconds: F32, shaking: F32 = 1) {
   // Nothing is worn between scenes, or while the pebble lies by the river.
@@ -144,15 +149,16 @@ fn Story.next_act(self) -> Act {
   }
 }
 
-// The marks for the open scene, in the order that they'll be painted.
-fn Story.plan(self) -> List<Mark> {
+// It has the marks for the open scene, in the order that they'll be painted.
+fn Story.next_painter(self) -> Painter {
   var plan = Sketch(@seed, @scene())
   match @host_of(@scene()) {
     :animal(kind) => itinerary.setting_of(@seed, @scene(), kind).compose(edit plan, kind.anatomy())
     :child => today.compose(edit plan, @hosts)
   }
 
-  plan.fit(@scene())
+  marks = plan.fit(@scene())
+  Painter(marks, courses: plan.courses(@scene()), handprint: hand.plan_for(plan.planned))
 }
 
 // A parade ends with someone chosen, and no other act does.
@@ -165,7 +171,7 @@ fn Story.begin_next_act(edit self, chosen: Species? = none) {
   }
 
   act = @next_act()
-  if act == :painting { @painter = Painter(@plan()) }
+  if act == :painting { @painter = @next_painter() }
   if @act == :drying { @mural.finish_scene() }
   if chosen is some(animal) { @hosts.push(animal) }
   if act.surroundings != @act.surroundings {

@@ -1,5 +1,6 @@
 import ../figures/outlines
 import ../figures/pose { Placement }
+import ../rules/mural { Stroke }
 import ./staging
 
 pub fn play_until(edit story: Story, act: Act) {
@@ -158,4 +159,73 @@ test "the child's clouds are the five hosts, and not the Tyrannosaurus that the 
   play_until(edit story, :ended)
   today.compose(edit plan, hosts)
   expect story.mural.strokes_of(20).map(stroke => stroke.mark) == plan.fit(strata.last_scene)
+}
+
+// Nothing else is as near as a hand.
+pub fn hand_strokes(story: Story, scene: Int) -> List<Stroke> {
+  story.mural.strokes_of(scene).filter(stroke => stroke.mark.style.nearness > 5.5)
+}
+
+// Plays on, choosing the same one of each three, until this many specks of a scene have flown.
+fn play_into(edit story: Story, scene: Int, specks: Int, pick: Int) {
+  while story.mural.strokes.size < scene * 800 + specks
+      or story.scene() < scene
+      or story.act is not :painting | :drying {
+    if story.act == :parade { story.choose(story.passersby()[pick]) }
+    story.step(1.0 / 60.0)
+  }
+}
+
+test "in every scene, a press leaves one whole hand within five seconds, and only retouching goes" {
+  set_time_limit(10m)
+  (pick, specks) = (each(0..3), each(0, 266, 592, 700))
+  var story = Story(pick)
+  for scene in 0..=strata.last_scene {
+    play_into(edit story, scene, specks, pick)
+    expect story.can_leave_hand() and hand_strokes(story, scene) == []
+    pressed = story.time
+    story.leave_hand()
+    while story.act is :painting | :drying {
+      expect not story.can_leave_hand()
+      story.leave_hand()
+      story.step(1.0 / 60.0)
+    }
+
+    var plan = hand.sketch_of(pick, scene, hand.hosts_of(pick))
+    (print, strokes) = (hand_strokes(story, scene), story.mural.strokes_of(scene))
+    expect print.map(stroke => stroke.mark) == hand.hand_in(plan)
+    expect print.all(stroke => stroke.pigment == print[0].pigment)
+
+    // A speck takes 1.4 seconds to fly and be brushed out.
+    expect print[11].knock.time + 1.4 - pressed < (if specks == 0 { 5 } else { 2.5 })
+    expect strokes[..40].map(stroke => stroke.mark) == plan.fit(scene)[..40]
+    for layer in strata.layers(scene) {
+      planned = plan.marks_in(layer.pigment, strata.band_of(scene))
+      painted = strokes.filter(stroke => stroke.pigment == layer.pigment and not print.has(stroke))
+      expect painted.map(stroke => stroke.mark)[..planned.size] == planned
+    }
+  }
+}
+
+test "a hand can be left from a scene's first speck till near its last, and at no other time" {
+  set_time_limit(10m)
+  pick = each(0..3)
+  var story = Story(pick), last_chance: F32 = 0, was_open = false
+  while story.act != :ended {
+    if story.act == :parade { story.choose(story.passersby()[pick]) }
+    story.step(1.0 / 60.0)
+    specks = story.mural.strokes_of(story.scene()).size
+    if story.can_leave_hand() {
+      expect story.act == :painting and (was_open or specks == 0)
+      last_chance = story.time
+    } else if story.act == :painting {
+      expect specks > 718 and story.time - last_chance < 3
+    } else {
+      story.leave_hand()
+    }
+
+    was_open = story.can_leave_hand()
+  }
+
+  for scene in 0..=strata.last_scene { expect hand_strokes(story, scene) == [] }
 }
