@@ -76,6 +76,12 @@ main:has(#sorry) h1 { color: inherit; }
 #tools { grid-area: tools; position: relative; display: flex; align-items: center; gap: 4px; margin-right: 20px; }
 #tools [aria-pressed="true"] { color: #1d1714; background: #c9a25e; }
 
+/* On a phone that's on its side, the buttons close up to leave room for the caption. */
+@media (min-aspect-ratio: 1) and (max-width: 700px) {
+  #tools { gap: 0; margin: 0 8px 0 -12px; }
+  #tools .primary { margin-right: 4px; }
+}
+
 /* On a tall screen the wall keeps a whole scene in view, and the window goes below it. */
 @media (max-aspect-ratio: 1) {
   main {

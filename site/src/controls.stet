@@ -143,6 +143,16 @@ pub view Tools() {
       order={:show_all}
       is_on={session.world.shows_all}
     />
+    <button
+      class="ghost icon"
+      aria-label="Leave a handprint"
+      data-tip="Leave a handprint"
+      data-tip-keys="M"
+      disabled={not session.world.can_leave_hand()}
+      on.click={session.obey(:leave_hand)}
+    >
+      <Icon name={icons.hand}/>
+    </button>
   </div>
 }
 

@@ -64,7 +64,7 @@ test "on any screen, a double click that comes back to now does nothing more" {
   }
 }
 
-test "on any screen, the three buttons stay where they are, whatever appears beside them" {
+test "on any screen, the four buttons stay where they are, whatever appears beside them" {
   set_time_limit(10m)
   tab = open_world()
   places = toggles_on_each_screen(tab)
@@ -81,7 +81,7 @@ fn toggles_on_each_screen(tab: BrowserTab) -> List<BoundingBox> {
   tab.set_gpu_drawing(false)
   screens.flat_map(((width, height)) => {
     tab.resize(width, height)
-    tab.bounding_boxes(css("#tools [aria-pressed]"))
+    tab.bounding_boxes(css("#tools .icon"))
   })
 }
 
@@ -274,5 +274,73 @@ test "from anywhere, the arrows visit the middle of each scene in turn, and stop
       tab.press(key)
       expect place(tab) == (if key == "left" { 0.0 } else { 3328.0 })
     }
+  }
+}
+
+const handprint = "Leave a handprint"
+
+test "the handprint's button is bright only while the scene that's in view can take a hand" {
+  set_time_limit(8m)
+  tab = open_world()
+  expect tab.is_disabled(handprint)
+  looking.hurry_to_speck(tab, 266)
+  expect not tab.is_disabled(handprint)
+  for away in ["left", "w"] {
+    tab.press(away)
+    expect tab.is_disabled(handprint)
+    tab.press("m")
+    tab.click("Back to now")
+    expect not tab.is_disabled(handprint)
+  }
+
+  tab.click(handprint)
+  expect tab.is_disabled(handprint)
+  expect becomes_true(1m, () => title(tab) == "Diplodocus: The nesting ground")
+  expect tab.is_disabled(handprint)
+
+  // The keys are still heard, though the button had the focus when it was dimmed.
+  expect becomes_true(7s, () => not tab.is_disabled(handprint))
+  tab.press("m")
+  expect tab.is_disabled(handprint)
+  for moment in [the_choice, the_end] {
+    hurry_to(tab, moment)
+    expect tab.is_disabled(handprint)
+  }
+}
+
+fn expect_buttons_clear(tab: BrowserTab, showing: Str) {
+  for (width, height) in [(568, 320)][..] + screens {
+    tab.resize(width, height)
+    buttons = tab.bounding_boxes(css("#tools .icon"))
+    parts = buttons + tab.bounding_boxes(css("#tools .primary, #choices button, #countdown, h2"))
+    expect buttons.size == 4 and buttons.all(box => box.width >= 32) and tab.is_visible(showing)
+    for k, part in parts {
+      expect is_within(part, tab.bounding_box(css("main")))
+      expect not parts[..k].any(other => overlaps(part, other))
+    }
+  }
+}
+
+test "on any screen, all four small buttons are seen whole, and cover nothing" {
+  set_time_limit(10m)
+  tab = open_world()
+  for (moment, showing) in [(the_choice, "Stegosaurus"), (the_end, "Find another pebble")] {
+    hurry_to(tab, moment)
+    expect_buttons_clear(tab, showing)
+    look_back(tab)
+    expect_buttons_clear(tab, "Back to now")
+    tab.click("Back to now")
+  }
+}
+
+// art/hand.tests finds that no hand goes below 67 of the wall's 100 units.
+test "on any screen, the round window stays below every place that a hand can be" {
+  set_time_limit(8m)
+  tab = open_world()
+  tab.set_gpu_drawing(false)
+  for (width, height) in screens + [(568, 320), (800, 790), (1550, 1000), (2560, 1080)] {
+    tab.resize(width, height)
+    wall = tab.bounding_box(css("#wall"))
+    expect tab.bounding_box(css("#window")).y > wall.y + wall.height * 0.68
   }
 }

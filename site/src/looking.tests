@@ -37,6 +37,14 @@ pub fn hurry_to(tab: BrowserTab, wanted: Str) {
   tab.click("Hurry")
 }
 
+// The same, until about this many specks have flown.
+pub fn hurry_to_speck(tab: BrowserTab, specks: Int) {
+  tab.set_gpu_drawing(false)
+  tab.click("Hurry")
+  expect becomes_true(5m, () => not detail(tab).is_empty() and spent(tab) >= specks - 40)
+  tab.click("Hurry")
+}
+
 pub fn skip_to(tab: BrowserTab, wanted: Str) {
   hurry_to(tab, wanted)
   let_pass(tab, 1s)

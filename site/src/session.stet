@@ -21,6 +21,7 @@ pub type Order =
   | pause
   | hurry
   | shake
+  | leave_hand
   | begin_again
   | choose(Species)
   | earlier
@@ -36,6 +37,7 @@ pub const commands: List<Command<Order>> = [
   Command { id: :hurry, label: "Hurry", keys: "h" },
   Command { id: :shake, label: "Shake the stones", keys: "s" },
   Command { id: :show_all, label: "See the whole mural", keys: "w" },
+  Command { id: :leave_hand, label: "Leave a handprint", keys: "m" },
   Command { id: :earlier, label: "Look at the scene before", keys: "left" },
   Command { id: :later, label: "Look at the scene after", keys: "right" },
   Command { id: :now, label: "Back to now", keys: "escape" },
@@ -49,6 +51,7 @@ pub fn obey(order: Order) {
     :hurry => @world.is_hurried = not @world.is_hurried
     :show_all => @world.shows_all = not @world.shows_all
     :shake => @world.shake()
+    :leave_hand => @world.leave_hand()
     :begin_again => @world = World(itinerary.next_pebble(@seed))
     :choose(animal) => @world.choose(animal)
     :earlier => @world.slide_to(viewpoint.middle_before(@world.goal()))

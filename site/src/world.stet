@@ -79,6 +79,15 @@ pub fn World.worn(self) -> Int {
   if @eye.goal is none { @story.mural.pebble.worn } else { viewpoint.worn_at(@story, @eye.place) }
 }
 
+// ## Leaving a handprint
+
+// Whoever is looking back isn't watching the scene that the hand would go in.
+pub fn World.can_leave_hand(self) -> Bool { @story.can_leave_hand() and not @is_looking_back() }
+
+pub fn World.leave_hand(edit self) {
+  if @can_leave_hand() { @story.leave_hand() }
+}
+
 // ## Choosing a host
 
 pub fn World.choices(self) -> List<Species> {

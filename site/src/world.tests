@@ -3,7 +3,7 @@ import ./figures/host { Host }
 import ./figures/outlines { Disc, discs }
 import ./story/actor { Actor }
 
-type Move = wait(u8) | slide(u8) | touch(u8) | shake | show_all
+type Move = wait(u8) | slide(u8) | touch(u8) | shake | show_all | leave_hand
 
 test "whatever the viewer does, the stone never grows, and no age is shown that hasn't come" (
   moves: List<Move>,
@@ -21,6 +21,7 @@ test "whatever the viewer does, the stone never grows, and no age is shown that 
       :touch(x) => world.touch(shading.vec2(world.gaze() + F32(x) - 128, 56))
       :shake => world.shake()
       :show_all => world.shows_all = true
+      :leave_hand => world.leave_hand()
     }
 
     world.advance(0.5)
@@ -103,4 +104,38 @@ test "as the host walks out of a scene, a nudge back shows the stone just a litt
   world.slide_by(-1)
   world.advance(1)
   expect 790 <= world.worn() < 800
+}
+
+fn hand_size(world: World, scene: Int) -> Int { story.hand_strokes(world.story, scene).size }
+
+test "whatever the viewer does, a scene ends with a whole hand if a press was taken in it, or none" (
+  moves: List<Move>,
+) {
+  set_time_limit(10m)
+  var world = World(1), taken = List<Int>()
+  world.advance(16)
+  for move in moves {
+    match move {
+      :wait(time) => {
+        world.return_to_now()
+        world.advance(F32(time) / 20)
+      }
+      :slide(place) => world.slide_by(-F32(place))
+      :touch(_) => world.is_paused = not world.is_paused
+      :shake => world.shake()
+      :show_all => world.shows_all = true
+      :leave_hand => {
+        if world.can_leave_hand() { taken.push(world.story.scene()) }
+        world.leave_hand()
+      }
+    }
+  }
+
+  world.return_to_now()
+  world.is_paused = false
+  while world.story.act == :painting { world.advance(1) }
+  expect Set.of(taken).size == taken.size
+  for scene in 0..=20 {
+    expect hand_size(world, scene) == (if taken.has(scene) { 12 } else { 0 })
+  }
 }
