@@ -7,10 +7,14 @@ import widgets/tooltips
 import ./render/studio { Studio }
 import ./controls
 import ./session
+import ./story/painter { Painter }
 import ./world { World }
 
 // A mural is put away only on the viewer's order. `obey` says which order that is.
 claim never uses World.new except [session.first_world, session.obey]
+
+// Nor is a hand left except on the viewer's order.
+claim never uses Painter.add_hand except [session.obey]
 
 var screen: HTMLCanvasElement? = none
 var has_gpu: Bool? = none

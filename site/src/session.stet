@@ -45,6 +45,7 @@ pub const commands: List<Command<Order>> = [
 
 pub fn obey(order: Order) {
   claim before World.new(_) { order == :begin_again }
+  claim before World.leave_hand(_) { order == :leave_hand }
 
   match order {
     :pause => @world.is_paused = not @world.is_paused

@@ -85,6 +85,9 @@ pub fn World.worn(self) -> Int {
 pub fn World.can_leave_hand(self) -> Bool { @story.can_leave_hand() and not @is_looking_back() }
 
 pub fn World.leave_hand(edit self) {
+  claim if not old @can_leave_hand() { identical(self, old self) }
+  claim not @can_leave_hand()
+
   if @can_leave_hand() { @story.leave_hand() }
 }
 

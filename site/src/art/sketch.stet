@@ -95,11 +95,14 @@ pub fn Sketch.is_affordable(self, scene: SceneId) -> Bool {
 pub data Course { first: Size, first_spare: Size, end: Size }
 
 pub fn Sketch.courses(self, scene: SceneId) -> List<Course> {
+  List.filled_by(strata.layers(scene).size, depth => @course(scene, depth))
+}
+
+fn Sketch.course(self, scene: SceneId, depth: Size) -> Course {
   (layers, band) = (strata.layers(scene), strata.band_of(scene))
-  List.filled_by(layers.size, depth => {
-    (first, layer) = (layers[..depth].sum(outer => outer.grains), layers[depth])
-    Course { first, first_spare: first + @marks_in(layer.pigment, band).size, end: first + layer.grains }
-  })
+  (first, layer) = (layers[..depth].sum(outer => outer.grains), layers[depth])
+  planned = @marks_in(layer.pigment, band).size
+  Course { first, first_spare: first + planned, end: first + layer.grains }
 }
 
 // One mark for each grain of the scene's layers, in the order that they'll wear away. So the sky
@@ -119,6 +122,14 @@ pub fn Sketch.fit(edit self, scene: SceneId) -> List<Mark> {
     if is_on_wall(plan.mark) { is_among(plan.mark, result) }
   }
 
+  // The marks that were planned for each layer come before any that `courses` calls spare.
+  claim every depth, course in (old self).courses(scene) {
+    identical(
+      result[course.first..course.first_spare],
+      (old self).marks_in(strata.layers(scene)[depth].pigment, strata.band_of(scene)),
+    )
+  }
+
   (layers, band) = (strata.layers(scene), strata.band_of(scene))
   var fitted = List<Mark>()
   for depth, layer in layers {
@@ -128,6 +139,16 @@ pub fn Sketch.fit(edit self, scene: SceneId) -> List<Mark> {
           is_among(plan.mark, fitted)
         }
       }
+    }
+
+    invariant fitted.size == layers[..depth].sum(outer => outer.grains)
+    invariant every outer in 0..depth {
+      course = (old self).course(scene, outer)
+      course.first <= course.first_spare <= fitted.size
+        and identical(
+          fitted[course.first..course.first_spare],
+          (old self).marks_in(layers[outer].pigment, band),
+        )
     }
 
     fitted += retouched(edit @chance, @marks_in(layer.pigment, band), layer.grains)

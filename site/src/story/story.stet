@@ -51,6 +51,18 @@ pub type Story {
   claim @mural.strokes.size + @painter.waiting()
     == (@mural.open_scene + (if @act is :painting | :drying { 1 } else { 0 })) * grains_per_scene
   claim @painter.waiting() <= (if @act == :painting { grains_per_scene } else { 0 })
+  // What's on the wall of the open scene is what the painter has done.
+  claim if @act is :painting | :drying {
+    @painter.has_painted(@mural, @mural.open_scene * grains_per_scene)
+  }
+  // A hand that has been asked for stays so until its scene has dried.
+  claim every method {
+    if old @act == :painting and old @painter.has_hand() {
+      @painter.has_hand()
+        and @act is :painting | :drying
+        and @mural.open_scene == old @mural.open_scene
+    }
+  }
   // The child pockets the stone when the last scene is finished, and no sooner.
   claim @mural.open_scene <= strata.last_scene + 1
   claim (@act is :pocketing | :ended) == (@mural.open_scene > strata.last_scene)
@@ -106,12 +118,27 @@ pub fn Story.choose(edit self, animal: Species) {
 pub fn Story.can_leave_hand(self) -> Bool { @painter.can_add_hand() }
 
 // Asks for a handprint in the scene that's being painted. It comes as the story goes on.
-pub fn Story.leave_hand(edit self) { @painter.add_hand() }
+pub fn Story.leave_hand(edit self) {
+  claim if old @can_leave_hand() {
+    @act == :painting and @painter.has_hand()
+  } else {
+    identical(self, old self)
+  }
+
+  claim not @can_leave_hand() and identical(@mural, old @mural)
+
+  @painter.add_hand()
+}
 
 // `shaking` multiplies the gizzard's own vigor.
 pub fn Story.step(edit self, seconds: F32, shaking: F32 = 1) {
   // Nothing is worn between scenes, or while the pebble lies by the river.
   claim if old @act != :painting { @mural.pebble.worn == old @mural.pebble.worn }
+
+  // No hand comes unasked.
+  claim if @act == :painting and @painter.has_hand() {
+    old @act == :painting and old @painter.has_hand()
+  }
 
   if @act == :ended { return }
   @time += seconds
@@ -192,6 +219,15 @@ pub proof fn every_scene_is_whole(story: Story, scene: SceneId) {
   if scene < story.mural.open_scene {
     starts_on_its_own_layers(story, scene)
     starts_on_its_own_layers(story, scene + 1)  // It ends where the next one starts.
+  }
+}
+
+// By the time that a scene dries, a hand that was asked for is on the wall, stroke for stroke.
+pub proof fn every_hand_is_whole(story: Story) {
+  claim if story.act == :drying and story.painter.hand_turn is some(turn) {
+    story.painter.handprint is some(print) and print.size == 12 and every k, mark in print {
+      identical(story.mural.strokes[story.mural.open_scene * 800 + turn + k].mark, mark)
+    }
   }
 }
 
