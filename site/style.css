@@ -75,6 +75,7 @@ main:has(#sorry) h1 { color: inherit; }
 
 #tools { grid-area: tools; position: relative; display: flex; align-items: center; gap: 4px; margin-right: 20px; }
 #tools [aria-pressed="true"] { color: #1d1714; background: #c9a25e; }
+#tools .icon:disabled { color: inherit; background: none; opacity: 0.25; }
 
 /* On a phone that's on its side, the buttons close up to leave room for the caption. */
 @media (min-aspect-ratio: 1) and (max-width: 700px) {

@@ -15,7 +15,7 @@ const parts = [
   digit(vec2(-0.1, 0.5), vec2(-0.2, -2.6), vec2(-0.3, -5.3), 0.76),
   digit(vec2(1.1, 0.6), vec2(1.8, -2.2), vec2(2.5, -4.6), 0.74),
   digit(vec2(2, 1.6), vec2(3.5, -0.3), vec2(4.8, -2.2), 0.7),
-  shapes.line(vec2(0.3, 3.6), vec2(0.3, 1.9), 2.2, 2.6, Style {}),
+  shapes.line(vec2(0.3, 3.6), vec2(0.3, 1.9), 2.35, 2.6, Style {}),
 ]
 
 fn digit(root: Vec2, knuckle: Vec2, tip: Vec2, radius: F32) -> Mark {
@@ -27,7 +27,7 @@ fn digit(root: Vec2, knuckle: Vec2, tip: Vec2, radius: F32) -> Mark {
 fn print_at(at: Vec2, is_pale: Bool) -> List<Mark> {
   claim result.size == stroke_count
 
-  (thin, thick) = (Style { tone: 0.04, nearness: 6 }, Style { tone: 0.96, nearness: 6 })
+  (thin, thick) = (Style { tone: 0.04, nearness: 6 }, Style { tone: 0.9, nearness: 6 })
   (edge, fill) = if is_pale { (thick, thin) } else { (thin, thick) }
   place = Placement { at, angle: (shading.noise(at) - 0.5) * 0.7 }
   place.marks(

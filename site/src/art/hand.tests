@@ -77,7 +77,7 @@ test "a hand is pale under the three dark skies, and dark under all the others" 
       and itinerary.setting_of(seed, number, kind) is :snow | :night_lake | :comet
     hand = hand_in(sketch_of(seed, number, hosts))
     (edge, fill) = (hand[0].style.tone, hand[11].style.tone)
-    expect if is_night { fill < 0.1 and edge > 0.9 } else { fill > 0.9 and edge < 0.1 }
+    expect if is_night { fill < 0.1 and edge >= 0.9 } else { fill >= 0.9 and edge < 0.1 }
   }
 }
 
@@ -90,3 +90,16 @@ test "a hand goes on scenery sooner than on an animal, and nowhere if animals fi
   scene.add_animal(:accent, [shapes.dab(vec2(150, 40), 35, Style {})])
   expect plan_for(scene.planned) == none
 }
+
+// Where to look for a hand in a picture: in its palm and each digit, and between the digits.
+pub data Probe { palm: Vec2, inside: List<Vec2>, between: List<Vec2> }
+
+pub const probes: List<Probe> = places.map(at => {
+  fill = print_at(at, false)[6..]
+  (palm, tips) = (fill[5].point(0.5), fill[..5].map(finger => finger.point(0.9)))
+  Probe {
+    palm,
+    inside: tips + [palm],
+    between: List.filled_by(4, k => tips[k].mix(tips[k + 1], 0.5)),
+  }
+})

@@ -55,7 +55,7 @@ fn on_wall(x: F32, y: F32, width: F32, height: F32) -> Area {
   Area { top_left: vec2(x + 20, y) * 3, size: vec2(width, height) * 3 }
 }
 
-fn area_of(tab: BrowserTab, selector: Str) -> Area {
+pub fn area_of(tab: BrowserTab, selector: Str) -> Area {
   box = tab.bounding_box(css(selector))
   Area { top_left: vec2(F32(box.x), F32(box.y)), size: vec2(F32(box.width), F32(box.height)) }
 }
@@ -65,10 +65,10 @@ fn cell_of(row: Area, index: Int, count: Int) -> Area {
   Area { top_left: row.top_left + vec2(size.x * F32(index), 0), size }
 }
 
-fn in_miniature(tab: BrowserTab, scene: Int) -> Area { cell_of(area_of(tab, "#strip"), scene, 21) }
+pub fn in_miniature(tab: BrowserTab, scene: Int) -> Area { cell_of(area_of(tab, "#strip"), scene, 21) }
 
 // Where a scene is in the whole mural, when the story has got as far as `latest`.
-fn in_whole_mural(tab: BrowserTab, scene: Int, latest: Int) -> Area {
+pub fn in_whole_mural(tab: BrowserTab, scene: Int, latest: Int) -> Area {
   layout = Layout {
     screen: area_of(tab, "canvas").size,
     wall: area_of(tab, "#wall"),
