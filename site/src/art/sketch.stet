@@ -95,6 +95,13 @@ pub fn Sketch.is_affordable(self, scene: SceneId) -> Bool {
 pub data Course { first: Size, first_spare: Size, end: Size }
 
 pub fn Sketch.courses(self, scene: SceneId) -> List<Course> {
+  // They follow one another, and each is as long as its layer.
+  claim result.size == strata.layers(scene).size and result[0].first == 0
+  claim every depth, course in result {
+    course.end == course.first + strata.layers(scene)[depth].grains
+      and (depth == 0 or course.first == result[depth - 1].end)
+  }
+
   List.filled_by(strata.layers(scene).size, depth => @course(scene, depth))
 }
 

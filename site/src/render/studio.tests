@@ -65,7 +65,9 @@ fn cell_of(row: Area, index: Int, count: Int) -> Area {
   Area { top_left: row.top_left + vec2(size.x * F32(index), 0), size }
 }
 
-pub fn in_miniature(tab: BrowserTab, scene: Int) -> Area { cell_of(area_of(tab, "#strip"), scene, 21) }
+pub fn in_miniature(tab: BrowserTab, scene: Int) -> Area {
+  cell_of(area_of(tab, "#strip"), scene, 21)
+}
 
 // Where a scene is in the whole mural, when the story has got as far as `latest`.
 pub fn in_whole_mural(tab: BrowserTab, scene: Int, latest: Int) -> Area {
