@@ -150,15 +150,19 @@ pub fn Sketch.fit(edit self, scene: SceneId) -> List<Mark> {
 
     invariant fitted.size == layers[..depth].sum(outer => outer.grains)
     invariant every outer in 0..depth {
-      course = (old self).course(scene, outer)
-      course.first <= course.first_spare <= fitted.size
+      done = (old self).course(scene, outer)
+      done.first <= done.first_spare <= fitted.size
         and identical(
-          fitted[course.first..course.first_spare],
+          fitted[done.first..done.first_spare],
           (old self).marks_in(layers[outer].pigment, band),
         )
     }
 
-    fitted += retouched(edit @chance, @marks_in(layer.pigment, band), layer.grains)
+    spec course = (old self).course(scene, depth)
+    marks = @marks_in(layer.pigment, band)
+    prove identical(marks, (old self).marks_in(layer.pigment, band))
+    prove course.first == fitted.size and course.first_spare == fitted.size + marks.size
+    fitted += retouched(edit @chance, marks, layer.grains)
   }
 
   prove every plan in @planned {
