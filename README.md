@@ -54,7 +54,8 @@ These are **proved**:
 - **No scene is left half painted.** Each gets the next 800 grains, and isn't finished until they're all spent. Nothing is worn between scenes or by the river, and the child pockets the stone only when all 21 are finished and it's a bare core (story/story.stet).
 - **Each host has a life of its own.** With any pebble, a chosen life's second scene is its host's own, no scene is another species' own, and none comes twice. The first and third are two of the age's three, in order, and don't depend on who is chosen. The last life's third is "A new star". The next pebble has another pair in each life (story/itinerary.stet).
 - **No strangers.** Every host after the Diplodocus passed the river for its life, whether it was chosen or not (story/story.stet). So did every species in the cast of its scenes (story/itinerary.stet), and a scene looks up no species but those in its cast (scenes/setting.stet).
-- **No animal loses a stroke.** When a scene's plan is fitted to its grains, every mark that's planned as an animal's is kept, wherever it is. So is all the scenery, unless it's off the wall (art/sketch.stet). The painter paints the marks that it's given once each, in turn (story/painter.stet).
+- **No animal loses a stroke.** When a scene's plan is fitted to its grains, every mark that's planned as an animal's is kept, wherever it is. So is all the scenery, unless it's off the wall (art/sketch.stet). The painter paints the marks that it's given once each, in turn, and they change only for a hand. That takes the place of nothing but retouching, and every other mark stays in its layer (story/painter.stet).
+- **A press that's taken leaves one whole hand.** Its twelve strokes are all on the wall when the scene dries, and the painter takes no second one for that scene. It starts within twelve specks of the press or of the scene's fortieth, whichever is later (story/painter.stet and story/story.stet). A press that isn't taken changes nothing (world.stet). A hand is added only on the order to leave one, and never by the passing of time (app.stet, session.stet and story/story.stet).
 - **The stone has one scale in the round window, and one on the wall.** On the wall it's always its present age. In the window, only sliding back changes its age, and never to one that hasn't come (render/window.stet and render/studio.stet).
 
 The proofs **stop** here:
@@ -62,16 +63,22 @@ The proofs **stop** here:
 - They're about those records, and the scale and age that the shader is given. None is about pixels.
 - They don't say where a stroke is, or that the marks which the painter is given are the scene's plan.
 - They don't say that an animal's marks are planned as an animal's, that the life which is painted and captioned is the itinerary's, or that "Find another pebble" takes the next pebble. Those are tested.
+- They don't say when a press is taken, that only the button and M give that order, or that the hand and the layers which the painter is given are those of the scene's plan. Those are tested.
 - They don't say that the story moves on. One that stood still would keep them all.
 - They cover what's done to a world, while the page could still swap its world for another. It's proved to make one only in `first_world`, and on the order to begin again. Nothing proves that the first is called only as the page loads, or that only "Find another pebble" gives that order.
 
 That the pebble can pay for a plan is **checked at run time**, as each scene begins. A plan with too many marks is a panic, which stops the story. The forest with an Allosaurus has no grain to spare in its bright vein.
+
+That **a hand hides no animal** is checked then too. A place is proved to be used only if a box round each of the hand's marks is apart from a box round each mark that's planned as an animal's or the child's (art/hand.stet). With no such place, the button would stay dimmed. The shadow of a host that's walking out passes behind a hand, as it does behind all paint.
 
 These are **only tested**:
 
 - Animals read from their first strokes. For every species in every shared scene, and in its own, the body, head and legs are all among the first thirty, and so is the whole child. The plates, sail, frill, crest, horns or club that tell a species are begun by the thirtieth and whole by the fortieth, whose speck flies within four seconds. Only fine things such as teeth and small spines are then missing from the outline. That they look like their species was judged by eye.
 - In a host's own scene, the bodies, heads and legs of the other dinosaurs come after the host's and before any scenery. They're paler than the host, every head shows, and nothing covers the middle of the host's head or of what tells its species. Each scene has a test of its action, such as that the club touches a shin, and the host's shadow walks into the very pose that's painted. That the action is plain, and the landscape handsome, was judged by eye.
 - A portrait, a skeleton, a cloud and a pterosaur keep all their strokes even when they're put off the wall. As before, a small or distant animal is planned without its teeth and small spines.
+- Every scene has a place for a hand, with any host and with generated seeds. There it touches no animal, no paint covers it, and the round window stays below it. The button is bright from each scene's first speck till at least its 718th, and a hand has one mineral and comes within five seconds. On a GPU, a palm and five digits show on the wall by day and by night, after sliding back and in the whole mural, and the miniature has a spot for them. No other scene has one, and nor has the next pebble.
+- The canyon's arch is in one piece, and its firs stand upright on top of it. That it looks like weathered stone was judged by eye.
+- All four small buttons fit on screens from 320 to 1280 pixels wide, and cover nothing.
 - Each name on offer has its title, and they and the time left fit on screens from 320 to 1280 pixels wide, clear of the wall and the other buttons. The time waits through a pause and a look back.
 - A finished scene looks the same ever after. A thousand pixels of each of the 21, and a hundred of its miniature, are exactly the same at the end as when it dried. In the whole mural, whose rows move as it grows, a hundred pixels of each earlier scene are the same before and after each life. Each small picture looks more like its own scene than any other.
 - No scene covers the one before it. At each of the 20 joins, the foot of the tree stays exactly the same, and no dark paint gets paler.
@@ -95,11 +102,11 @@ It's all in site/src. Start with rules/mural.stet, and then story/story.stet.
 
 - **rules** has the pebble, its layers and the mural.
 - **story** has the acts, the scenes of each life, the tumbling stones, and where everyone stands.
-- **figures**, **scenery** and **scenes** plan marks, which have shapes but no colors. A host's own scene has its pose in scenes/setting.stet, its other dinosaurs in scenes/cast.stet and its landscape in scenes/own. **art** fits a plan to the layers that are about to wear away.
+- **figures**, **scenery** and **scenes** plan marks, which have shapes but no colors. A host's own scene has its pose in scenes/setting.stet, its other dinosaurs in scenes/cast.stet and its landscape in scenes/own. **art** fits a plan to the layers that are about to wear away, and finds the place for a handprint.
 - **render** has the shaders. There are no images, and each stroke is a ribbon that its shader cuts to shape.
 - world.stet adds what the viewer can do, and app.stet, session.stet and controls.stet are the page.
 
 The page uses Stet's look, icons, tooltips, shortcuts and extra/gestures. It leaves extra/zoomable, which frames a picture of a fixed size, where this wall grows and is drawn by a camera. It leaves toasts too, since the caption has to stay and to follow the slider. The time left is the browser's own progress bar.
 
     stet prove --thorough
-    stet test --thorough --scripts    # takes about half an hour, since the GPU is simulated
+    stet test --thorough --scripts    # takes about forty minutes, since the GPU is simulated
