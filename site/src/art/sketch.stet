@@ -150,19 +150,12 @@ pub fn Sketch.fit(edit self, scene: SceneId) -> List<Mark> {
 
     invariant fitted.size == layers[..depth].sum(outer => outer.grains)
     invariant every outer in 0..depth {
-      done = (old self).course(scene, outer)
-      done.first <= done.first_spare <= fitted.size
-        and identical(
-          fitted[done.first..done.first_spare],
-          (old self).marks_in(layers[outer].pigment, band),
-        )
+      first = layers[..outer].sum(above => above.grains)
+      marks = (old self).marks_in(layers[outer].pigment, band)
+      first + marks.size <= fitted.size and identical(fitted[first..first + marks.size], marks)
     }
 
-    spec course = (old self).course(scene, depth)
-    marks = @marks_in(layer.pigment, band)
-    prove identical(marks, (old self).marks_in(layer.pigment, band))
-    prove course.first == fitted.size and course.first_spare == fitted.size + marks.size
-    fitted += retouched(edit @chance, marks, layer.grains)
+    fitted += retouched(edit @chance, @marks_in(layer.pigment, band), layer.grains)
   }
 
   prove every plan in @planned {
