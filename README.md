@@ -109,4 +109,4 @@ It's all in site/src. Start with rules/mural.stet, and then story/story.stet.
 The page uses Stet's look, icons, tooltips, shortcuts and extra/gestures. It leaves extra/zoomable, which frames a picture of a fixed size, where this wall grows and is drawn by a camera. It leaves toasts too, since the caption has to stay and to follow the slider. The time left is the browser's own progress bar.
 
     stet prove --thorough
-    stet test --thorough --scripts    # takes about forty minutes, since the GPU is simulated
+    stet test --thorough --scripts    # takes up to fifty minutes, since the GPU is simulated

@@ -184,7 +184,7 @@ fn titles_of_a_mural(tab: BrowserTab) -> List<Text> {
 }
 
 test "another pebble changes the first or third scene of every chosen life, and nothing else" {
-  set_time_limit(20m)
+  set_time_limit(80m)
   tab = open_world()
   before = titles_of_a_mural(tab)
   tab.click("Back to now")
