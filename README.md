@@ -46,30 +46,29 @@ The hand is there within five seconds, and usually two. It waits for a scene's f
 
 ## Its rules
 
-These are **proved**:
+These are **proved**, of the records that the picture is drawn from:
 
 - **All the paint comes from the pebble.** The mural has exactly one stroke for each grain that's gone, in the order that they went, and each has its grain's mineral (rules/mural.stet).
-- **The stone only shrinks.** A stroke takes exactly one grain, until none is left, and changes nothing else about the stone. With fewer grains, every corner is nearer the middle. None is ever inside the core, and with no grains left they're all on it (rules/pebble.stet).
-- **Finished scenes stay finished.** A finished scene keeps exactly the strokes that it had, and no grain comes back, however many changes follow. That holds for every method of Mural, Story and World, even one that's added later. The strokes are in order of scene, and the ones that are looked up for a scene are all of its own and no others (rules/mural.stet).
+- **The stone only shrinks.** Each stroke takes one grain, until none is left. With fewer grains, every corner is nearer the middle, and with none, just the core remains (rules/pebble.stet).
+- **Finished scenes stay finished.** Whatever happens later in the story, a finished scene keeps exactly the strokes that it had, and no grain comes back (rules/mural.stet, story/story.stet and world.stet).
 - **No scene is left half painted.** Each gets the next 800 grains, and isn't finished until they're all spent. Nothing is worn between scenes or by the river, and the child pockets the stone only when all 21 are finished and it's a bare core (story/story.stet).
-- **Each host has a life of its own.** With any pebble, a chosen life's second scene is its host's own, no scene is another species' own, and none comes twice. The first and third are two of the age's three, in order, and don't depend on who is chosen. The last life's third is "A new star". The next pebble has another pair in each life (story/itinerary.stet).
-- **No strangers.** Every host after the Diplodocus passed the river for its life, whether it was chosen or not (story/story.stet). So did every species in the cast of its scenes (story/itinerary.stet), and a scene looks up no species but those in its cast (scenes/setting.stet).
-- **No animal loses a stroke.** When a scene's plan is fitted to its grains, every mark that's planned as an animal's is kept, wherever it is. So is all the scenery, unless it's off the wall (art/sketch.stet). The painter paints the marks that it's given once each, in turn, and they change only for a hand. That takes the place of nothing but retouching, and every other mark stays in its layer (story/painter.stet).
-- **A press that's taken leaves one whole hand.** Its twelve strokes are all on the wall when the scene dries, and the painter takes no second one for that scene. It starts within twelve specks of the press or of the scene's fortieth, whichever is later (story/painter.stet and story/story.stet). A press that isn't taken changes nothing (world.stet). A hand is added only on the order to leave one, and never by the passing of time (app.stet, session.stet and story/story.stet).
+- **Each host has a life of its own.** With any pebble, a chosen life's second scene is its host's own, no scene is another species' own, and none comes twice. The first and third are two of the age's three, in order, whoever is chosen. The last life's third is "A new star". The next pebble has another pair in each life (story/itinerary.stet).
+- **No strangers.** Every host after the Diplodocus is one of the three that pass the river for its life, and so is every dinosaur that's listed for its scenes (story/story.stet and story/itinerary.stet). That a scene paints no other species isn't proved.
+- **No animal loses a stroke.** Each stroke that's planned for an animal gets a grain, and so does all the scenery that's on the wall (art/sketch.stet). The painter paints what it's given once each, in turn, and gives up only retouching to make room for a hand (story/painter.stet).
+- **A hand is whole, and a scene has at most one.** Once the story has taken a press, the hand's twelve strokes are all painted before the scene dries. They start within twelve specks of the press, or of the scene's fortieth speck if that's later. Time alone never adds a hand (story/painter.stet and story/story.stet). That a press on the bright button always leaves one, and that no other control does, is only tested.
 - **The stone has one scale in the round window, and one on the wall.** On the wall it's always its present age. In the window, only sliding back changes its age, and never to one that hasn't come (render/window.stet and render/studio.stet).
 
 The proofs **stop** here:
 
-- They're about those records, and the scale and age that the shader is given. None is about pixels.
-- They don't say where a stroke is, or that the marks which the painter is given are the scene's plan.
-- They don't say that an animal's marks are planned as an animal's, that the life which is painted and captioned is the itinerary's, or that "Find another pebble" takes the next pebble. Those are tested.
-- They don't say when a press is taken, that only the button and M give that order, or that the hand and the layers which the painter is given are those of the scene's plan. Those are tested.
+- None is about what's drawn, or about where a stroke goes and what shape it has.
 - They don't say that the story moves on. One that stood still would keep them all.
-- They cover what's done to a world, while the page could still swap its world for another. It's proved to make one only in `first_world`, and on the order to begin again. Nothing proves that the first is called only as the page loads, or that only "Find another pebble" gives that order.
+- The links between the parts are only tested: that an animal's strokes are planned as an animal's, that the painter is given the scene's own plan and hand, that the scenes which are painted and captioned are the ones picked for that life, and that "Find another pebble" takes the next pebble.
+- They follow one mural from its start to its end. That only "Find another pebble" or a reload puts it away isn't proved.
 
-That the pebble can pay for a plan is **checked at run time**, as each scene begins. A plan with too many marks is a panic, which stops the story. The forest with an Allosaurus has no grain to spare in its bright vein.
+These two are **checked at run time**, as each scene begins:
 
-That **a hand hides no animal** is checked then too. A place is proved to be used only if a box round each of the hand's marks is apart from a box round each mark that's planned as an animal's or the child's (art/hand.stet). With no such place, the button would stay dimmed. The shadow of a host that's walking out passes behind a hand, as it does behind all paint.
+- **The pebble can pay for the scene.** A plan with too many strokes is a panic, which stops the story. The forest with an Allosaurus has no grain to spare in its bright vein.
+- **A hand hides no painted animal, nor the child.** A place is used only if a box round each of the hand's strokes is clear of a box round each of theirs (art/hand.stet). That the boxes hold all of the paint is only tested. With no such place, the button would stay dimmed. The shadow of a host that's walking out passes behind a hand, as it does behind all paint.
 
 These are **only tested**:
 
@@ -78,8 +77,8 @@ These are **only tested**:
 - A portrait, a skeleton, a cloud and a pterosaur keep all their strokes even when they're put off the wall. As before, a small or distant animal is planned without its teeth and small spines.
 - Every scene has a place for a hand, with any host and with generated seeds. There it touches no animal, no paint covers it, and the round window stays below it. The button is bright from each scene's first speck till at least its 718th, and a hand has one mineral and comes within five seconds. On a GPU, a palm and five digits show on the wall by day and by night, after sliding back and in the whole mural, and the miniature has a spot for them. No other scene has one, and nor has the next pebble.
 - The canyon's arch is in one piece, and its firs stand upright on top of it. That it looks like weathered stone was judged by eye.
-- All four small buttons fit on screens from 320 to 1280 pixels wide, and cover nothing.
-- Each name on offer has its title, and they and the time left fit on screens from 320 to 1280 pixels wide, clear of the wall and the other buttons. The time waits through a pause and a look back.
+- The buttons, the names on offer and the time left fit on screens from 320 to 1280 pixels wide, and cover nothing. That's tested at five sizes, with a mouse. It fails on the smallest touch screens and in some small windows, as REVIEWS.md says.
+- Each name on offer has its title. The time left waits through a pause and a look back.
 - A finished scene looks the same ever after. A thousand pixels of each of the 21, and a hundred of its miniature, are exactly the same at the end as when it dried. In the whole mural, whose rows move as it grows, a hundred pixels of each earlier scene are the same before and after each life. Each small picture looks more like its own scene than any other.
 - No scene covers the one before it. At each of the 20 joins, the foot of the tree stays exactly the same, and no dark paint gets paler.
 - The stone on the wall is drawn at its size, to within a pixel, each of the six times that it lies by the river, and looking back doesn't change that. It's no larger in the child's hand. It isn't measured as it rolls, or inside an animal.
