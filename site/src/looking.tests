@@ -12,6 +12,22 @@ pub fn open_world() -> BrowserTab {
   tab
 }
 
+pub type Device = mouse | touch_screen
+
+// Comes to the page from another address, so that there's one to go back to. Nothing is drawn.
+pub fn open_on(device: Device, width: Int, height: Int) -> BrowserTab {
+  tab = open_blank_tab()
+  tab.add_gpu()
+  if device == :touch_screen { tab.add_touch_screen() }
+  tab.resize(width, height)
+  tab.set_frame_rate(2)
+  tab.visit("/?before")
+  tab.visit("/")
+  tab.set_gpu_drawing(false)
+  wait(1s)
+  tab
+}
+
 // Lets time pass, and draws only the end of it.
 pub fn let_pass(tab: BrowserTab, time: Duration, drawn: Duration = 1s) {
   tab.set_gpu_drawing(false)

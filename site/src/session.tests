@@ -1,0 +1,35 @@
+// Tests that a touch, a click or a drag does its own job, and never leaves the page.
+import test_tabs { BrowserTab, css, wait }
+import ./looking { open_on, spent, title }
+
+with test_tabs
+
+// Slides a finger from one place on the screen to another.
+fn swipe(tab: BrowserTab, from: (F64, F64), to: (F64, F64)) {
+  tab.finger_down(css("main"), from.0, from.1)
+  tab.finger_move(css("main"), to.0, to.1)
+  tab.finger_up()
+  wait(1s)
+}
+
+test "a swipe from the caption, the window or under the miniature keeps the mural, and Back leaves" {
+  set_time_limit(8m)
+  tab = open_on(:touch_screen, 390, 664)
+  wait(30s)
+  for from in [(20.0, 560.0), (195.0, 400.0), (30.0, 318.0)] {
+    before = spent(tab)
+    swipe(tab, from, (389.0, from.1))
+    expect tab.address() == "/" and title(tab) == "Diplodocus: The fern plain"
+    expect spent(tab) >= before > 0
+  }
+
+  for (from, to) in [((30.0, 100.0), (389.0, 100.0)), ((200.0, 293.0), (14.0, 293.0))] {
+    swipe(tab, from, to)
+    expect tab.is_visible("Back to now")
+    tab.tap("Back to now")
+    expect not tab.is_visible("Back to now")
+  }
+
+  tab.back()
+  expect tab.address() == "/?before"
+}
