@@ -1,4 +1,5 @@
 // Tests that a touch, a click or a drag does its own job, and never leaves the page.
+import random
 import test_tabs { BrowserTab, css, wait }
 import ./looking { open_on, spent, title }
 
@@ -32,4 +33,39 @@ test "a swipe from the caption, the window or under the miniature keeps the mura
 
   tab.back()
   expect tab.address() == "/?before"
+}
+
+test "no swipe leaves the page, wherever it begins, whichever way it goes, with or without a picture" {
+  set_time_limit(10m)
+  (width, height) = each((390, 664), (568, 320))
+  tab = open_on(:touch_screen, width, height)
+
+  // There's now a page to go forward to as well.
+  tab.visit("/?after")
+  tab.back()
+  tab.set_gpu_drawing(false)
+  wait(30s)
+  tab.tap("Pause")
+  specks = spent(tab)
+  var rng = random.new(width)
+  (right, bottom) = (F64(width - 1), F64(height - 1))
+  for has_picture in [true, false] {
+    if not has_picture {
+      tab.lose_gpu(missing_for: 1m)
+      wait(3s)
+    }
+
+    for _ in 0..10 {
+      (x, y) = (rng.float() * right, rng.float() * bottom)
+      for to in [(right, y), (0.0, y), (x, bottom), (x, 0.0)] {
+        swipe(tab, (x, y), to)
+        expect tab.address() == "/"
+      }
+    }
+  }
+
+  // A reload would have kept the address, and lost the mural.
+  wait(30s)
+  tab.press("escape")
+  expect spent(tab) >= specks > 0 and tab.attribute("Pause", "aria-pressed") == "true"
 }
