@@ -31,6 +31,8 @@ The first and third are two of the age's other scenes, in that order, and "A new
 
 For a moment after you come back to now, nobody can be chosen and no new pebble can be found, so a double click does neither. Nothing is saved, so a reload starts with a new pebble.
 
+A swipe that begins on the page stays on it, and the browser's Back button still leaves. No page can stop the gestures that belong to the phone itself, such as the swipe in from the very edge of the screen that means Back on an iPhone or on Android.
+
 ## A handprint
 
 **A hand can be left while a scene's specks are flying, one to a scene,** from its first speck until its last two seconds or so. The pebble pays for it, with twelve specks that would have gone to retouching. So it has the color that's wearing away just then, and the scene loses nothing that was planned for it.
@@ -90,6 +92,7 @@ These are **only tested**:
 - Each life opens in a new color, the story reaches its end, and only a passing animal can be chosen.
 - The picture shows what the records say. Tests on a GPU look for the pebble, the stones, the shadows, the river, the snow, the specks, the paint, the child and the miniature.
 - A touch on any part of a passing shadow chooses that animal. A right click doesn't, and nor does the second half of a double click that comes back to now.
+- In Chromium, no swipe goes back, goes forward or reloads, from places all over the page.
 - At each second of the story, sliding back can reach any age so far, in steps of a dozen specks or fewer. A press on the miniature goes to within a pixel of that place.
 - The captions, whose date moves on only as the seasons begin, and the rest of the controls.
 

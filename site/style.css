@@ -10,6 +10,9 @@
 html, body { margin: 0; height: 100%; overflow: hidden; background: #1d1714; }
 canvas { position: fixed; inset: 0; width: 100%; height: 100%; z-index: -1; }
 
+/* A browser would take a swipe as Back, Forward or a reload, and the mural would be lost. */
+html { overscroll-behavior: none; }
+
 main {
   --window: clamp(120px, min(34vh, 22vw), 340px);
   position: fixed;
