@@ -1,7 +1,7 @@
 // Tests that a touch, a click or a drag does its own job, and never leaves the page.
 import random
-import test_tabs { BrowserTab, css, wait }
-import ./looking { open_on, spent, title }
+import test_tabs { BrowserTab, becomes_true, css, wait }
+import ./looking { Device, open_on, spent, title }
 
 with test_tabs
 
@@ -68,4 +68,61 @@ test "no swipe leaves the page, wherever it begins, whichever way it goes, with 
   wait(30s)
   tab.press("escape")
   expect spent(tab) >= specks > 0 and tab.attribute("Pause", "aria-pressed") == "true"
+}
+
+// ## What became of the one before
+
+fn paused_at_the_choice(device: Device) -> BrowserTab {
+  tab = open_on(device, 390, 664)
+  looking.hurry_to(tab, "Summer comes to the river")
+  expect becomes_true(10s, () => title(tab) == "Who will swallow it?")
+  wait(2s)
+  tab.click("Pause")
+  tab
+}
+
+// Lets go once the page has said that it has no GPU, and then waits for the picture.
+fn lose_picture(tab: BrowserTab, let_go: fn()) {
+  tab.lose_gpu(missing_for: 5s)
+  wait(3s)
+  expect tab.is_visible("This page needs WebGPU.")
+  let_go()
+  wait(7s)
+}
+
+fn place(tab: BrowserTab) -> Text { tab.value("Place along the mural") }
+
+// Drags the wall and stops before letting go. It gives the place that was reached, and comes back.
+fn place_after_mouse_drag(tab: BrowserTab) -> Text {
+  tab.point_at(css("#wall"), 40.0, 30.0)
+  tab.pointer_down()
+  tab.point_at(css("#wall"), 340.0, 30.0)
+  wait(1s)
+  tab.pointer_up()
+  reached = place(tab)
+  tab.click("Back to now")
+  wait(2s)
+  reached
+}
+
+test "a touch chooses a shadow, though a finger was on the wall when the picture went" {
+  set_time_limit(8m)
+  tab = paused_at_the_choice(:touch_screen)
+  tab.finger_down(css("#wall"), 100.0, 30.0)
+  lose_picture(tab, () => tab.finger_up())
+  tab.finger_down(css("#wall"), 285.0, 155.0)
+  tab.finger_up()
+  expect title(tab) == "Stegosaurus comes down to the water"
+}
+
+test "the wall follows only a drag, though a button was held on it when the picture went" {
+  set_time_limit(8m)
+  tab = paused_at_the_choice(:mouse)
+  (now, dragged) = (place(tab), place_after_mouse_drag(tab))
+  tab.point_at(css("#wall"), 100.0, 30.0)
+  tab.pointer_down()
+  lose_picture(tab, () => tab.pointer_up())
+  tab.point_at(css("#wall"), 300.0, 30.0)
+  expect place(tab) == now
+  expect place_after_mouse_drag(tab) == dragged and dragged != now
 }
