@@ -126,3 +126,131 @@ test "the wall follows only a drag, though a button was held on it when the pict
   expect place(tab) == now
   expect place_after_mouse_drag(tab) == dragged and dragged != now
 }
+
+// The ways that a drag can end.
+type Ending =
+  | flicked
+  | canceled
+  | second_finger
+  | lifted_with_no_picture
+  | held_till_picture_is_back
+
+// A mouse has no second finger, and nothing cancels its drag.
+fn Ending.suits(self, device: Device) -> Bool {
+  device == :touch_screen or self is not :canceled | :second_finger
+}
+
+fn put_down(tab: BrowserTab, device: Device, x: F64, y: F64) {
+  if device == :touch_screen { return tab.finger_down(css("main"), x, y) }
+  tab.point_at(css("main"), x, y)
+  tab.pointer_down()
+}
+
+fn move_to(tab: BrowserTab, device: Device, x: F64, y: F64) {
+  if device == :mouse {
+    tab.point_at(css("main"), x, y)
+  } else {
+    tab.finger_move(css("main"), x, y)
+  }
+}
+
+fn let_go(tab: BrowserTab, device: Device) {
+  if device == :mouse { tab.pointer_up() } else { tab.finger_up() }
+}
+
+fn drag_across(tab: BrowserTab, device: Device, y: F64, ending: Ending) {
+  put_down(tab, device, 20.0, y)
+  move_to(tab, device, 60.0, y)
+  match ending {
+    :flicked => {
+      move_to(tab, device, 380.0, y)
+      let_go(tab, device)
+    }
+    :canceled => tab.cancel_touch()
+    :second_finger => {
+      tab.finger_down(css("main"), 60.0, y + 8, finger: 2)
+      tab.finger_up()
+      tab.finger_move(css("main"), 380.0, y + 8, finger: 2)
+      tab.finger_up(finger: 2)
+    }
+    :lifted_with_no_picture => lose_picture(tab, () => let_go(tab, device))
+    :held_till_picture_is_back => {
+      lose_picture(tab, () => {})
+      let_go(tab, device)
+    }
+  }
+}
+
+// The gestures that may come next, on a screen of 390 by 664.
+type Gesture = tap_hurry | tap_a_scene | drag_wall | drag_miniature | hover_and_right_click
+
+// Goes back to now by the keys alone, makes a gesture, and says what came of it.
+fn outcome(tab: BrowserTab, device: Device, gesture: Gesture) -> (Text, Int) {
+  tab.type("Place along the mural", "3360")
+  match gesture {
+    :tap_hurry => {
+      put_down(tab, device, if device == :mouse { 290.0 } else { 260.0 }, 636.0)
+      let_go(tab, device)
+    }
+    :tap_a_scene => {
+      tab.press("w")
+      put_down(tab, device, 150.0, 100.0)
+      let_go(tab, device)
+    }
+    :drag_wall | :drag_miniature => {
+      y = if gesture == :drag_wall { 30.0 } else { 293.0 }
+      put_down(tab, device, 20.0, y)
+      move_to(tab, device, 66.0, y)
+      wait(500ms)
+      let_go(tab, device)
+    }
+    :hover_and_right_click => {
+      tab.point_at(css("#strip"), 20.0, 10.0)
+      tab.point_at(css("#wall"), 300.0, 30.0)
+      tab.right_click(css("#wall"))
+    }
+  }
+
+  pressed = tab.count(css("#tools [aria-pressed=true]"))
+  if gesture == :tap_hurry { tab.press("h") }
+  (place(tab), pressed)
+}
+
+// Each gives the place along the mural, where now is 720, and how many of the buttons are on.
+table usual(gesture: Gesture) -> (Str, Int) {
+  :tap_hurry             => ("720", 2)
+  :tap_a_scene           => ("240", 1)
+  :drag_wall             => ("702", 1)
+  :drag_miniature        => ("495", 1)
+  :hover_and_right_click => ("720", 1)
+}
+
+test "each gesture does its usual job, wherever the drag before it was and however that ended" {
+  set_time_limit(15m)
+  device = each(Device.touch_screen, Device.mouse)
+  tab = paused_at_the_choice(device)
+  var wrong = List<Text>()
+  for (part, y) in [("wall", 30.0), ("miniature", 290.0), ("caption", 590.0)] {
+    for ending in Ending.all.filter(way => way.suits(device)) {
+      for gesture in Gesture.all {
+        drag_across(tab, device, y, ending)
+        (reached, pressed) = outcome(tab, device, gesture)
+        if (reached[..], pressed) != usual(gesture) {
+          wrong.push("{gesture.name} gave {reached}, {pressed} after {part} {ending.name}")
+        }
+      }
+    }
+  }
+
+  expect wrong == []
+}
+
+test "a drag on the miniature goes on when the finger before it lifts" {
+  set_time_limit(8m)
+  tab = paused_at_the_choice(:touch_screen)
+  tab.finger_down(css("main"), 40.0, 293.0)
+  tab.finger_down(css("main"), 20.0, 293.0, finger: 2)
+  tab.finger_up()
+  tab.finger_move(css("main"), 66.0, 293.0, finger: 2)
+  expect place(tab) == usual(:drag_miniature).0
+}
