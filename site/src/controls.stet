@@ -1,5 +1,8 @@
 // The parts of the page that lie over the canvas.
+import browser
 import icons { Icon }
+import shading { vec2 }
+import extra/gestures
 import ./art/sketch
 import ./caption { Caption }
 import ./figures/species { Species }
@@ -7,26 +10,67 @@ import ./scenes/setting
 import ./session { Order }
 import ./story/story { Act }
 
+const main_button = 0
+
+// A flick carries the wall as far as it would have been dragged in this long.
+const coasting_ms = 350.0
+
+// A menu or another window can take a button's release, so each move is asked whether it has one.
+fn has_no_button(pointer: PointerEvent) -> Bool {
+  browser.event_of(pointer.handle)?.as<MouseEvent>()?.buttons == 0
+}
+
+// The pointers belong to the view, since a wall that has been taken away never hears them lift.
 pub view Wall() {
+  var pointers = gestures.Pointers()
+  var flick = gestures.Flick()
+
+  fn press(pointer: PointerEvent) {
+    if pointer.button != main_button { return }
+    @pointers.press(pointer)
+    @flick = gestures.Flick()
+  }
+
+  fn move(pointer: PointerEvent) {
+    if has_no_button(pointer) { @pointers.cancel(pointer) }
+    motion = @pointers.move(pointer) else return
+    @flick.add(motion, pointer.time_stamp)
+    session.drag(motion.dx)
+  }
+
+  fn lift(pointer: PointerEvent) {
+    // A press that the wall never took mustn't get the last one's flick.
+    if @pointers.count() == 0 { return }
+    if @pointers.lift(pointer) {
+      session.tap(vec2(F32(pointer.client_x), F32(pointer.client_y)))
+    } else if @flick.speed(pointer.time_stamp) is some((across, _)) {
+      session.drag(across * coasting_ms)
+    }
+  }
+
   <div
     id="wall"
     class.choosing={not session.choices.is_empty()}
-    on.pointerdown={session.press(event)}
-    on.pointermove={session.move(event)}
-    on.pointerup={session.lift(event)}
-    on.pointercancel={session.cancel(event)}
-    on.wheel.prevent={session.turn_wheel(event)}
+    on.pointerdown={press(event)}
+    on.pointermove={move(event)}
+    on.pointerup={lift(event)}
+    on.pointercancel={@pointers.cancel(event)}
+    on.wheel.prevent={
+      motion = gestures.wheel(event)
+      session.drag(motion.dx + motion.dy)
+    }
   ></div>
 }
 
 // This lies over the miniature that the canvas draws. Its invisible slider is for keys and screen
 // readers alone, since a slider keeps room for its thumb, and so wouldn't line up with the picture.
 pub view Timeline() {
-  var is_held = false
+  var held = Set<Int>()
   live place = session.world.goal().to_int_clamped()
 
   fn follow(pointer: PointerEvent) {
-    if @is_held {
+    if has_no_button(pointer) { @held.swap_remove(pointer.id) }
+    if @held.has(pointer.id) {
       session.slide_to(F32(pointer.x / pointer.width) * sketch.wall_length)
     }
   }
@@ -35,12 +79,12 @@ pub view Timeline() {
     id="strip"
     data-tip="Slide back to see the stone at any age"
     on.pointerdown={
-      @is_held = event.button == session.main_button
+      if event.button == main_button { @held.add(event.id) }
       follow(event)
     }
     on.pointermove={follow(event)}
-    on.pointerup={@is_held = false}
-    on.pointercancel={@is_held = false}
+    on.pointerup={@held.swap_remove(event.id)}
+    on.pointercancel={@held.swap_remove(event.id)}
   >
     <input
       type="range"

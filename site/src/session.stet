@@ -1,7 +1,6 @@
 // The page's one world, and the commands that its buttons and keys give.
 import page
 import shading { Vec2, vec2 }
-import extra/gestures
 import widgets/shortcuts { Command }
 import ./art/sketch
 import ./figures/species { Species }
@@ -14,8 +13,6 @@ import ./world { World }
 fn first_world() -> World { World(Random.below(1_000_000)) }
 
 pub var world = first_world()
-var pointers = gestures.Pointers()
-var flick = gestures.Flick()
 
 pub type Order =
   | pause
@@ -67,44 +64,12 @@ pub fn slide_to(place: F32) { @world.slide_to(place) }
 
 // ## The pointer, on the wall
 
-pub const main_button = 0
-
-// A flick carries the wall as far as it would have been dragged in this long.
-const coasting_ms = 350.0
-
-pub fn press(event: PointerEvent) {
-  if event.button != main_button { return }
-  @pointers.press(event)
-  @flick = gestures.Flick()
-}
-
-pub fn move(event: PointerEvent) {
-  motion = @pointers.move(event) else return
-  @flick.add(motion, event.time_stamp)
-  drag(motion.dx)
-}
-
-pub fn lift(event: PointerEvent) {
-  if @pointers.lift(event) {
-    tap(vec2(F32(event.client_x), F32(event.client_y)))
-  } else if @flick.speed(event.time_stamp) is some((across, _)) {
-    drag(across * coasting_ms)
-  }
-}
-
-pub fn cancel(event: PointerEvent) { @pointers.cancel(event) }
-
-pub fn turn_wheel(event: PointerEvent) {
-  motion = gestures.wheel(event)
-  drag(motion.dx + motion.dy)
-}
-
-fn drag(pixels: F64) {
+pub fn drag(pixels: F64) {
   layout = measure() else return
   @world.slide_by(F32(-pixels) / layout.wall_scale())
 }
 
-fn tap(pixel: Vec2) {
+pub fn tap(pixel: Vec2) {
   layout = measure() else return
   if not @world.shows_all {
     @world.touch(layout.on_wall(pixel, @world.gaze()))

@@ -17,13 +17,15 @@ await withPage(800, 528, async tab => {
 
   await tab.play(80);
   for (const [part, y] of [["wall", 100], ["miniature", 428]]) {
-    const before = await place();
-    await mouse("mousePressed", 220, y, true);
-    await mouse("mouseMoved", 230, y, true);
-    const dragged = await place();
-    assert.ok(dragged < before, `a drag on the ${part} slides back`);
+    for (const hasMoved of [true, false]) {
+      const before = await place();
+      await mouse("mousePressed", 220, y, true);
+      if (hasMoved) await mouse("mouseMoved", 230, y, true);
+      const left = await place();
+      if (hasMoved) assert.ok(left < before, `a drag on the ${part} slides back`);
 
-    for (const x of [240, 260, 300]) await mouse("mouseMoved", x, y, false);
-    assert.equal(await place(), dragged, `the ${part} follows a mouse with no button down`);
+      for (const x of [240, 260, 300]) await mouse("mouseMoved", x, y, false);
+      assert.equal(await place(), left, `the ${part} follows a mouse with no button down`);
+    }
   }
 });
