@@ -93,7 +93,7 @@ These are **only tested**:
 - The picture shows what the records say. Tests on a GPU look for the pebble, the stones, the shadows, the river, the snow, the specks, the paint, the child and the miniature.
 - A touch on any part of a passing shadow chooses that animal. A right click doesn't, and nor does the second half of a double click that comes back to now.
 - In Chromium, no swipe goes back, goes forward or reloads, from places all over the page.
-- A tap, a drag or a right click does its usual job after any drag before it, whether that was flicked, canceled, joined by a second finger, or held while the GPU went away. The wall and the miniature never follow a mouse that has no button down.
+- A tap, a drag or a right click does its usual job after any drag before it, whether that was flicked, canceled, joined by a second finger, or held while the GPU went away. The wall and the miniature never follow a mouse that has no button down. A fast swipe doesn't cost the next tap, and a pinch off the wall still zooms the page.
 - At each second of the story, sliding back can reach any age so far, in steps of a dozen specks or fewer. A press on the miniature goes to within a pixel of that place.
 - The captions, whose date moves on only as the seasons begin, and the rest of the controls.
 

@@ -53,11 +53,14 @@ task play {
 
 view Page() {
   var keys = shortcuts.Listener()
+  var last_press = PointerEvent {}
   live has_begun = session.world.story.time > 7
 
   <main
     class="dark"
     on.keydown={if @keys.press(event, session.commands) is some(order) { session.obey(order) }}
+    on.pointerdown={@last_press = event}
+    on.touchmove={controls.withhold_swipe(event, @last_press)}
   >
     <canvas
       role="img"

@@ -15,6 +15,18 @@ const main_button = 0
 // A flick carries the wall as far as it would have been dragged in this long.
 const coasting_ms = 350.0
 
+// A finger that has gone this many pixels is no longer tapping.
+const swipe_pixels = 10.0
+
+// A browser that's given a swipe may lose the touches that follow it, even if nothing scrolled. So
+// it gets only a pinch, or a swipe that moves a zoomed page. The wall and miniature give it none.
+pub fn withhold_swipe(event: BasicEvent, began: PointerEvent) {
+  [finger] = browser.event_of(event.handle)?.as<TouchEvent>()?.touches else return
+  distance = (finger.client_x - began.client_x).hypot(finger.client_y - began.client_y)
+  is_zoomed = (window.visual_viewport?.scale else 1.0) > 1
+  if distance > swipe_pixels and not is_zoomed { event.prevent_default() }
+}
+
 // A menu or another window can take a button's release, so each move is asked whether it has one.
 fn has_no_button(pointer: PointerEvent) -> Bool {
   browser.event_of(pointer.handle)?.as<MouseEvent>()?.buttons == 0
@@ -55,6 +67,7 @@ pub view Wall() {
     on.pointermove={move(event)}
     on.pointerup={lift(event)}
     on.pointercancel={@pointers.cancel(event)}
+    on.touchmove.prevent={}
     on.wheel.prevent={
       motion = gestures.wheel(event)
       session.drag(motion.dx + motion.dy)
@@ -85,6 +98,7 @@ pub view Timeline() {
     on.pointermove={follow(event)}
     on.pointerup={@held.swap_remove(event.id)}
     on.pointercancel={@held.swap_remove(event.id)}
+    on.touchmove.prevent={}
   >
     <input
       type="range"
