@@ -1,0 +1,113 @@
+// Tests that everything fits on the screen. None of them needs the picture.
+import test_tabs { BoundingBox, BrowserTab, css, wait }
+import ./looking { Device, detail, hurry_to, open_on, title }
+
+with test_tabs
+
+const the_choice = "Who will swallow it?"
+const the_end = "This is what the pebble paid for"
+
+// The wall and the round window come first.
+const parts = "#wall, #window, #strip, h2, #caption p, #countdown, #choices button, #tools button"
+
+fn is_within(inner: BoundingBox, outer: BoundingBox) -> Bool {
+  outer.x <= inner.x
+    and inner.x + inner.width <= outer.x + outer.width
+    and outer.y <= inner.y
+    and inner.y + inner.height <= outer.y + outer.height
+}
+
+fn expect_all_in_sight(tab: BrowserTab, width: Int, height: Int) {
+  tab.resize(width, height)
+  screen = BoundingBox { x: 0, y: 0, width: F64(width), height: F64(height) }
+  boxes = tab.bounding_boxes(css(parts))
+  var faults = List<Text>()
+  for k, box in boxes {
+    if not is_within(box, screen) { faults.push("part {k} runs off {width} by {height}") }
+    for other in 0..k {
+      if box.overlaps(boxes[other]) and (other, k) != (0, 1) {
+        faults.push("part {k} covers part {other} at {width} by {height}")
+      }
+    }
+  }
+
+  expect boxes.size >= 9 and faults == []
+  expect not tab.overflows_horizontally(css("h2, #caption p, #choices, button"))
+}
+
+fn press_at(tab: BrowserTab, device: Device, x: F64, y: F64) {
+  if device == :mouse {
+    tab.point_at(css("main"), x, y)
+    tab.pointer_down()
+    tab.pointer_up()
+  } else {
+    tab.finger_down(css("main"), x, y)
+    tab.finger_up()
+  }
+}
+
+test "on a phone on its side, a touch on the last letter of Gallimimus chooses it" {
+  set_time_limit(8m)
+  tab = open_on(:touch_screen, 568, 320)
+  for name in ["Allosaurus", "Spinosaurus"] {
+    hurry_to(tab, the_choice)
+    tab.click(name)
+  }
+
+  hurry_to(tab, the_choice)
+  word = tab.bounding_box(css("#choices strong", text: "Gallimimus"))
+  expect_all_in_sight(tab, 568, 320)
+  press_at(tab, :touch_screen, word.x + word.width - 2, word.y + word.height / 2)
+  expect title(tab) == "Gallimimus comes down to the water"
+  expect tab.attribute("Pause", "aria-pressed") == "false"
+}
+
+test "on a small screen, both ends and the middle of each name's button are its own" {
+  set_time_limit(10m)
+  (device, width, height) = each((Device.mouse, 500, 490), (Device.touch_screen, 480, 320))
+  tab = open_on(device, width, height)
+  for choice in 0..4 {
+    hurry_to(tab, the_choice)
+    names = tab.texts(css("#choices strong"))
+    for name in names {
+      // `point_at` fails if something else is at the place.
+      box = tab.bounding_box(name)
+      for x in [2.0, box.width / 2, box.width - 2] { tab.point_at(name, x, box.height / 2) }
+    }
+
+    box = tab.bounding_box(names[2])
+    press_at(tab, device, box.x + [2.0, box.width / 2, box.width - 2][choice % 3], box.y + 20)
+    expect title(tab) == "{names[2]} comes down to the water"
+  }
+}
+
+test "on a phone on its side, the whole caption shows, looking back and at the end" {
+  set_time_limit(10m)
+  tab = open_on(:touch_screen, 568, 320)
+  screens = [(568, 320), (640, 280), (667, 331)]
+  hurry_to(tab, the_choice)
+  looking.slide_to(tab, 400, drawn: 0s)
+  tab.set_gpu_drawing(false)
+  expect title(tab) == "Diplodocus: A crossing in flood"
+  expect detail(tab).ends_with("2,000 of 16,800 specks spent")
+  expect tab.is_visible(css("#countdown")) and tab.is_visible("Back to now")
+  for (width, height) in screens { expect_all_in_sight(tab, width, height) }
+
+  tab.tap("Back to now")
+  hurry_to(tab, the_end)
+  expect tab.is_visible("Find another pebble")
+  for (width, height) in screens { expect_all_in_sight(tab, width, height) }
+}
+
+test "on a narrow upright phone, the wall and every button are on the screen at the end" {
+  set_time_limit(10m)
+  tab = open_on(:touch_screen, 320, 568)
+  hurry_to(tab, the_end)
+  for (width, height) in [(320, 568), (344, 700), (320, 454)] {
+    expect_all_in_sight(tab, width, height)
+  }
+
+  tab.tap("Find another pebble")
+  wait(1s)
+  expect title(tab) == "A jagged pebble lies by a river"
+}
