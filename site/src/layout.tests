@@ -1,4 +1,5 @@
 // Tests that everything fits on the screen. None of them needs the picture.
+import random
 import test_tabs { BoundingBox, BrowserTab, css, wait }
 import ./looking { Device, detail, hurry_to, open_on, title }
 
@@ -110,4 +111,73 @@ test "on a narrow upright phone, the wall and every button are on the screen at 
   tab.tap("Find another pebble")
   wait(1s)
   expect title(tab) == "A jagged pebble lies by a river"
+}
+
+// ## Every screen
+
+// The page fits any screen that's at least as large as one of these.
+const smallest: List<(Int, Int)> = [(320, 454), (480, 320), (640, 280)]
+
+// Each is larger than one of the smallest, mostly by a little, and some are just as wide or as
+// high.
+fn some_screens(seed: Int) -> List<(Int, Int)> {
+  var rng = random.new(seed)
+  List.filled_by(18, k => {
+    (width, height) = smallest[k % 3]
+    more = [1, 100, 250, 500, 1500]
+    (width + rng.below(more[1 + rng.below(4)]), height + rng.below(more[rng.below(5)]))
+  })
+}
+
+fn expect_fit_on_any_screen(tab: BrowserTab, device: Device, seed: Int) {
+  // The layout changes where a screen is square, so that's where each kind has the least room.
+  for (width, height) in smallest + [(454, 454), (455, 454)] + some_screens(seed) {
+    expect_all_in_sight(tab, width, height)
+    least = if device == :mouse { 32.0 } else { 44.0 }
+    boxes = tab.bounding_boxes(css("#wall, #window, #strip, #tools .icon"))
+    [wall, round_window, miniature, ..] = boxes else panic("a part is missing")
+    expect boxes.size == 7 and boxes[3..].all(box => min(box.width, box.height) >= least)
+    expect wall.height >= 150 and round_window.height >= 80 and miniature.height >= 32
+
+    // art/hand.tests finds that no hand goes below 67 of the wall's 100 units.
+    expect round_window.y > wall.y + wall.height * 0.68
+  }
+}
+
+// The longest words come with the Parasaurolophus. `look` is given a new number at each moment.
+fn at_each_kind_of_moment(tab: BrowserTab, look: fn(Int)) {
+  look(0)
+  for life, name in ["Brachiosaurus", "Amargasaurus", "Parasaurolophus", "Tyrannosaurus"] {
+    hurry_to(tab, the_choice)
+    look(1 + life)
+    if life == 3 {
+      // The time left is now beside "Back to now".
+      for scene in 12..16 {
+        tab.type("Place along the mural", "{scene * 160 + 80}")
+        wait(1s)
+        expect title(tab).starts_with("Parasaurolophus: ")
+        look(scene)
+      }
+
+      tab.press("w")
+      look(5)
+      tab.click("Back to now")
+      wait(1500ms)
+    }
+
+    tab.click(name)
+    if life == 2 { look(6) }
+  }
+
+  hurry_to(tab, "Down it goes, to join the stomach stones")
+  look(7)
+  hurry_to(tab, the_end)
+  look(8)
+}
+
+test "on any screen within the limits, at any moment, each part is whole and covers no other" {
+  set_time_limit(20m)
+  device = each(Device.touch_screen, Device.mouse)
+  tab = open_on(device, 390, 664)
+  at_each_kind_of_moment(tab, moment => expect_fit_on_any_screen(tab, device, moment))
 }
