@@ -33,6 +33,10 @@ For a moment after you come back to now, nobody can be chosen and no new pebble 
 
 A swipe that begins on the page stays on it, and the browser's Back button still leaves. No page can stop the gestures that belong to the phone itself, such as the swipe in from the very edge of the screen that means Back on an iPhone or on Android.
 
+## Screens
+
+The page fits any screen that's at least **320 by 454, or 480 by 320, or 640 by 280**, with a finger or a mouse. At every moment, the wall, the miniature, the round window, the caption, the time left and each button can be seen whole. None covers another, except that the round window may lie over the wall. On a small screen it's the wall and the window that give up room, and never the words or the four small buttons.
+
 ## A handprint
 
 **A hand can be left while a scene's specks are flying, one to a scene,** from its first speck until its last two seconds or so. The pebble pays for it, with twelve specks that would have gone to retouching. So it has the color that's wearing away just then, and the scene loses nothing that was planned for it.
@@ -79,7 +83,7 @@ These are **only tested**:
 - A portrait, a skeleton, a cloud and a pterosaur keep all their strokes even when they're put off the wall. As before, a small or distant animal is planned without its teeth and small spines.
 - Every scene has a place for a hand, with any host and with generated seeds. There it touches no animal, no paint covers it, and the round window stays below it. The button is bright from each scene's first speck till at least its 718th, and a hand has one mineral and comes within five seconds. On a GPU, a palm and five digits show on the wall by day and by night, after sliding back and in the whole mural, and the miniature has a spot for them. No other scene has one, and nor has the next pebble.
 - The canyon's arch is in one piece, and its firs stand upright on top of it. That it looks like weathered stone was judged by eye.
-- The buttons, the names on offer and the time left fit on screens from 320 to 1280 pixels wide, and cover nothing. That's tested at five sizes, with a mouse. It fails on the smallest touch screens and in some small windows, as REVIEWS.md says.
+- Each part of the page is whole and covers no other. That's tested at the three smallest screens and about 230 others, with a finger and a mouse, at the moments that have the longest words. The words are measured in Liberation Serif alone, and a phone's own font may be wider.
 - Each name on offer has its title. The time left waits through a pause and a look back.
 - A finished scene looks the same ever after. A thousand pixels of each of the 21, and a hundred of its miniature, are exactly the same at the end as when it dried. In the whole mural, whose rows move as it grows, a hundred pixels of each earlier scene are the same before and after each life. Each small picture looks more like its own scene than any other.
 - No scene covers the one before it. At each of the 20 joins, the foot of the tree stays exactly the same, and no dark paint gets paler.

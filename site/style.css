@@ -13,29 +13,31 @@ canvas { position: fixed; inset: 0; width: 100%; height: 100%; z-index: -1; }
 /* A browser would take a swipe as Back, Forward or a reload, and the mural would be lost. */
 html { overscroll-behavior: none; }
 
+/* If a font needs more room than the caption's row has, the wall gives it up. */
 main {
   --window: clamp(120px, min(34vh, 22vw), 340px);
+  --gutter: 20px;
   position: fixed;
   inset: 0;
   display: grid;
   grid-template:
     "wall   wall    wall" minmax(0, 62vw)
     "window strip   strip" 44px
-    "window caption tools" 84px
-    / calc(var(--window) + 20px) minmax(0, 1fr) auto;
+    "window caption tools" minmax(84px, auto)
+    / calc(var(--window) + var(--gutter)) minmax(0, 1fr) auto;
   align-content: center;
-  column-gap: 20px;
+  column-gap: var(--gutter);
   color: #f0e4cf;
 }
 
 #wall { grid-area: wall; }
-#strip { grid-area: strip; margin: 12px 20px 0 0; }
+#strip { grid-area: strip; margin: 12px var(--gutter) 0 0; }
 #window {
   grid-area: window;
   place-self: end;
   width: var(--window);
   height: var(--window);
-  margin-bottom: 32px;
+  margin-block: calc(-1 * var(--window)) 32px; /* It rises over the wall, and stretches no row. */
   border-radius: 50%;
 }
 
@@ -77,19 +79,46 @@ main:has(#sorry) h1 { color: inherit; }
 #choices small { color: inherit; font-size: clamp(12px, 1.5vw, 14px); font-style: italic; font-weight: 400; }
 
 #tools { grid-area: tools; position: relative; display: flex; align-items: center; gap: 4px; margin-right: 20px; }
+#again { flex-shrink: 1; line-height: 1.15; white-space: normal; }
 #tools [aria-pressed="true"] { color: #1d1714; background: #c9a25e; }
 #tools .icon:disabled { color: inherit; background: none; opacity: 0.25; }
 
-/* On a phone that's on its side, the buttons close up to leave room for the caption. */
-@media (min-aspect-ratio: 1) and (max-width: 700px) {
-  #tools { gap: 0; margin: 0 8px 0 -12px; }
+/* On a small screen the buttons close up, to leave room for the caption or for each other. */
+@media (orientation: landscape) and (max-width: 780px), (max-width: 359px) {
+  #tools { gap: 0; }
   #tools .primary { margin-right: 4px; }
+  #again { width: 7em; padding-inline: 0.4em; }
+}
+
+/* On a phone that's on its side, the round window gives up some room too. */
+@media (orientation: landscape) and (max-width: 780px) {
+  main { --window: min(max(120px, 34vh), 22vw, 100vw - 560px); --gutter: 12px; }
+  #tools { margin: 0 8px 0 -4px; }
+}
+
+/* If it's narrower still, the buttons and the time left get a row of their own. */
+@media (orientation: landscape) and (width < 640px) {
+  main {
+    --window: 100px;
+    grid-template:
+      "wall   wall" minmax(0, 62vw)
+      "window strip" 44px
+      "window caption" minmax(76px, auto)
+      "tools  tools" 48px
+      / calc(var(--window) + var(--gutter)) minmax(0, 1fr);
+  }
+
+  #window { margin-bottom: 8px; }
+  #caption { margin-right: var(--gutter); }
+  #tools { justify-content: end; margin: 0 var(--gutter) 4px; }
+  #tools #countdown { position: static; flex: 1; margin-right: 8px; }
+  #again { width: auto; padding-inline: 0.86em; }
 }
 
 /* On a tall screen the wall keeps a whole scene in view, and the window goes below it. */
 @media (max-aspect-ratio: 1) {
   main {
-    --wall: min(68vw, 45dvh);
+    --wall: min(68vw, 45dvh, 100dvh - 296px);
     --window: clamp(80px, 100dvh - var(--wall) - 250px, 62vw);
     grid-template: "wall" var(--wall) "strip" 44px "window" 1fr "caption" 104px "tools" 56px / minmax(0, 1fr);
   }

@@ -173,6 +173,7 @@ pub view Tools() {
       <button class="primary" on.click={session.obey(:now)}>"Back to now"</button>
     } else if session.world.story.act == :ended {
       <button
+        id="again"
         class="primary"
         disabled={not session.world.is_settled()}
         on.click={session.obey(:begin_again)}

@@ -1,6 +1,6 @@
 // Tests that a press does what the viewer meant by it. None of them needs the picture.
 import test_tabs { BoundingBox, BrowserTab, becomes_true, css, wait }
-import ./looking { hurry_to, open_world, title }
+import ./looking { hurry_to, is_within, open_world, title }
 
 with test_tabs
 
@@ -116,13 +116,6 @@ test "the time to choose runs out with the story, and whoever takes the pebble g
   wait(2s)
   expect title(tab) == "Stegosaurus comes down to the water" and tab.count(css("progress")) == 0
   hurry_to(tab, "Stegosaurus: A tail full of spikes")
-}
-
-fn is_within(inner: BoundingBox, outer: BoundingBox) -> Bool {
-  outer.x <= inner.x
-    and inner.x + inner.width <= outer.x + outer.width
-    and outer.y <= inner.y
-    and inner.y + inner.height <= outer.y + outer.height
 }
 
 fn overlaps(a: BoundingBox, b: BoundingBox) -> Bool {

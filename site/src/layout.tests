@@ -1,7 +1,7 @@
 // Tests that everything fits on the screen. None of them needs the picture.
 import random
 import test_tabs { BoundingBox, BrowserTab, css, wait }
-import ./looking { Device, detail, hurry_to, open_on, title }
+import ./looking { Device, detail, hurry_to, is_within, open_on, title }
 
 with test_tabs
 
@@ -10,13 +10,6 @@ const the_end = "This is what the pebble paid for"
 
 // The wall and the round window come first.
 const parts = "#wall, #window, #strip, h2, #caption p, #countdown, #choices button, #tools button"
-
-fn is_within(inner: BoundingBox, outer: BoundingBox) -> Bool {
-  outer.x <= inner.x
-    and inner.x + inner.width <= outer.x + outer.width
-    and outer.y <= inner.y
-    and inner.y + inner.height <= outer.y + outer.height
-}
 
 fn expect_all_in_sight(tab: BrowserTab, width: Int, height: Int) {
   tab.resize(width, height)

@@ -1,5 +1,5 @@
 // Helpers for the tests that look at the picture.
-import test_tabs { BrowserTab, TestColor, becomes_true, css, open_blank_tab, wait }
+import test_tabs { BoundingBox, BrowserTab, TestColor, becomes_true, css, open_blank_tab, wait }
 
 // At this size the wall is 400 pixels high, so there are four pixels to each of its units.
 pub fn open_world() -> BrowserTab {
@@ -77,6 +77,13 @@ pub fn skip_to_choice(tab: BrowserTab) {
 pub fn slide_to(tab: BrowserTab, place: Int, drawn: Duration = 1s) {
   tab.type("Place along the mural", "{place}")
   let_pass(tab, 2s, drawn: drawn)
+}
+
+pub fn is_within(inner: BoundingBox, outer: BoundingBox) -> Bool {
+  outer.x <= inner.x
+    and inner.x + inner.width <= outer.x + outer.width
+    and outer.y <= inner.y
+    and inner.y + inner.height <= outer.y + outer.height
 }
 
 // A hundred colors, from a grid over a rectangle of the picture.
