@@ -17,7 +17,7 @@ async function luminances(png) {
   });
 }
 
-// The luminances of an element, and of a margin round it.
+// The luminances of an element, and of a margin round it, which may be negative.
 async function look(tab, selector, margin = 0) {
   const { x, y, width, height } = await tab.run(wanted => {
     for (const animation of document.getAnimations()) animation.finish();
@@ -62,6 +62,45 @@ for (const theme of ["light", "dark"]) {
     expect(changed(off, await look(tab, pause)) > off.length / 2, "Pause doesn't look on");
     const dimmed = await look(tab, `${hand} svg`);
     expect(contrast(dimmed) < contrast(bright) / 2, "the hand doesn't look dimmed");
+
+    // Whatever is on the page must show what's in it, and whether it has the focus.
+    async function expectAllPlain(moment) {
+      const { shown, focusable } = await tab.run(() => {
+        const all = [...document.querySelectorAll("main *:not(.floating-panel, .floating-panel *)")];
+        for (const [k, element] of all.entries()) element.dataset.part = k;
+        const matching = selector =>
+          all
+            .filter(element => element.matches(selector))
+            .map(part => [`[data-part="${part.dataset.part}"]`, part.ariaLabel ?? part.tagName]);
+        return {
+          shown: matching("h2, p, span, strong, small, svg, #tools .primary"),
+          focusable: matching("button:enabled, input"),
+        };
+      });
+
+      for (const [selector, name] of shown) {
+        expect(contrast(await look(tab, selector)) >= 3, `${name} is faint ${moment}`);
+      }
+
+      expect(contrast(await look(tab, "progress", -1.5)) >= 3, `the bar tells no time ${moment}`);
+      for (const [selector, name] of focusable) {
+        const before = await look(tab, selector, 4);
+        await tab.run(wanted => document.querySelector(wanted).focus(), selector);
+        const ring = changed(before, await look(tab, selector, 4));
+        await tab.run(() => document.activeElement.blur());
+        expect(ring >= 100, `the focus doesn't show on ${name} ${moment}`);
+      }
+    }
+
+    const title = () => tab.run(() => document.querySelector("h2").textContent);
+    await tab.press("p");
+    await tab.press("h");
+    await tab.play(25);
+    while ((await title()) !== "Who will swallow it?") await tab.play(2);
+    await tab.play(1);
+    await expectAllPlain("at the choice");
+    await tab.press("ArrowLeft");
+    await expectAllPlain("looking back");
   });
 }
 
