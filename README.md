@@ -37,6 +37,8 @@ A swipe that begins on the page stays on it, and the browser's Back button still
 
 The page fits any screen that's at least **320 by 454, or 480 by 320, or 640 by 280**, with a finger or a mouse. At every moment, the wall, the miniature, the round window, the caption, the time left and each button can be seen whole. None covers another, except that the round window may lie over the wall. On a small screen it's the wall and the window that give up room, and never the words or the four small buttons.
 
+In a light or a dark contrast theme, the buttons take the theme's colors. One that's on is filled with its highlight, and the dimmed hand is faded and has a dashed edge.
+
 ## A handprint
 
 **A hand can be left while a scene's specks are flying, one to a scene,** from its first speck until its last two seconds or so. The pebble pays for it, with twelve specks that would have gone to retouching. So it has the color that's wearing away just then, and the scene loses nothing that was planned for it.
@@ -84,6 +86,7 @@ These are **only tested**:
 - Every scene has a place for a hand, with any host and with generated seeds. There it touches no animal, no paint covers it, and the round window stays below it. The button is bright from each scene's first speck till at least its 718th, and a hand has one mineral and comes within five seconds. On a GPU, a palm and five digits show on the wall by day and by night, after sliding back and in the whole mural, and the miniature has a spot for them. No other scene has one, and nor has the next pebble.
 - The canyon's arch is in one piece, and its firs stand upright on top of it. That it looks like weathered stone was judged by eye.
 - Each part of the page is whole and covers no other. That's tested at the three smallest screens and about 230 others, with a finger and a mouse, at the moments that have the longest words. The words are measured in Liberation Serif alone, and a phone's own font may be wider.
+- In Chromium's light and dark contrast themes, each word and icon below the wall has a contrast of at least 3 to 1, and the time left, the focus, a button that's on and the dimmed hand all show.
 - Each name on offer has its title. The time left waits through a pause and a look back.
 - A finished scene looks the same ever after. A thousand pixels of each of the 21, and a hundred of its miniature, are exactly the same at the end as when it dried. In the whole mural, whose rows move as it grows, a hundred pixels of each earlier scene are the same before and after each life. Each small picture looks more like its own scene than any other.
 - No scene covers the one before it. At each of the 20 joins, the foot of the tree stays exactly the same, and no dark paint gets paler.
@@ -112,6 +115,8 @@ It's all in site/src. Start with rules/mural.stet, and then story/story.stet.
 - **figures**, **scenery** and **scenes** plan marks, which have shapes but no colors. A host's own scene has its pose in scenes/setting.stet, its other dinosaurs in scenes/cast.stet and its landscape in scenes/own. **art** fits a plan to the layers that are about to wear away, and finds the place for a handprint.
 - **render** has the shaders. There are no images, and each stroke is a ribbon that its shader cuts to shape.
 - world.stet adds what the viewer can do, and app.stet, session.stet and controls.stet are the page.
+
+The scripts in site/test drive Chromium themselves, for what Stet's test tabs can't emulate: contrast themes, fast swipes, and a mouse button whose release is never heard. They need node.
 
 The page uses Stet's look, icons, tooltips, shortcuts and extra/gestures. It leaves extra/zoomable, which frames a picture of a fixed size, where this wall grows and is drawn by a camera. It leaves toasts too, since the caption has to stay and to follow the slider. The time left is the browser's own progress bar.
 

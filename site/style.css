@@ -130,3 +130,15 @@ main:has(#sorry) h1 { color: inherit; }
   #caption:has(#choices) { box-sizing: border-box; width: 100%; justify-self: center; }
   #tools { justify-content: end; margin: 0 12px; }
 }
+
+/* The canvas stays dark in a contrast theme, so the theme's ink mustn't lie straight on it. */
+@media (forced-colors: active) {
+  #tools .icon { background: ButtonFace; }
+  #tools .icon[aria-pressed="true"] { color: HighlightText; background: Highlight; }
+  #tools .icon:disabled { color: GrayText; background: ButtonFace; border-style: dashed; opacity: 0.6; }
+  #countdown progress { forced-color-adjust: none; appearance: none; }
+}
+
+@media (forced-colors: active) and (prefers-color-scheme: light) {
+  :focus-visible, #strip:has(:focus-visible) { outline-color: Canvas; }
+}
