@@ -86,7 +86,7 @@ These are **only tested**:
 - Every scene has a place for a hand, with any host and with generated seeds. There it touches no animal, no paint covers it, and the round window stays below it. The button is bright from each scene's first speck till at least its 718th, and a hand has one mineral and comes within five seconds. On a GPU, a palm and five digits show on the wall by day and by night, after sliding back and in the whole mural, and the miniature has a spot for them. No other scene has one, and nor has the next pebble.
 - The canyon's arch is in one piece, and its firs stand upright on top of it. That it looks like weathered stone was judged by eye.
 - Each part of the page is whole and covers no other. That's tested at the three smallest screens and about 230 others, with a finger and a mouse, at the moments that have the longest words. The words are measured in Liberation Serif alone, and a phone's own font may be wider.
-- In Chromium's light and dark contrast themes, each word and icon below the wall has a contrast of at least 3 to 1, and the time left, the focus, a button that's on and the dimmed hand all show.
+- In Chromium's light and dark contrast themes, each word and icon below the wall has a contrast of at least 3 to 1 at a choice and while looking back from it. The time left, the focus, a button that's on and the dimmed hand all show.
 - Each name on offer has its title. The time left waits through a pause and a look back.
 - A finished scene looks the same ever after. A thousand pixels of each of the 21, and a hundred of its miniature, are exactly the same at the end as when it dried. In the whole mural, whose rows move as it grows, a hundred pixels of each earlier scene are the same before and after each life. Each small picture looks more like its own scene than any other.
 - No scene covers the one before it. At each of the 20 joins, the foot of the tree stays exactly the same, and no dark paint gets paler.
@@ -121,4 +121,4 @@ The scripts in site/test drive Chromium themselves, for what Stet's test tabs ca
 The page uses Stet's look, icons, tooltips, shortcuts and extra/gestures. It leaves extra/zoomable, which frames a picture of a fixed size, where this wall grows and is drawn by a camera. It leaves toasts too, since the caption has to stay and to follow the slider. The time left is the browser's own progress bar.
 
     stet prove --thorough
-    stet test --thorough --scripts    # takes up to fifty minutes, since the GPU is simulated
+    stet test --thorough --scripts    # takes up to an hour, since the GPU is simulated
