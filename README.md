@@ -23,11 +23,13 @@ The first and third are two of the age's other scenes, in that order, and "A new
 
 | To | Do this |
 |-|-|
-| Choose who swallows it next | Touch one of the three passing shadows, or its name, which comes with the title of its own scene. A bar shows the 16 seconds running out, and waits whenever the story does. If they run out, one takes it anyway, and lives just as if it had been chosen. |
+| Choose who swallows it next | Touch one of the three passing shadows, or its name, which comes with the title of its own scene. A bar shows the 16 seconds running out, and waits whenever the story does. Hurry cuts them to 4. If they run out, one takes it anyway, and lives just as if it had been chosen. |
 | See the stone at any age | Drag the wall, turn the wheel, slide along the miniature, or press ← and → to go from scene to scene. The story waits, and Escape goes back to it, though it first closes any tooltip. |
 | Make the specks fly faster | Touch the round window, or press S. |
-| Pause, hurry, or see the whole mural | Use the first three small buttons, or press P, H or W. |
+| Pause, hurry, or see the whole mural | Use the first three small buttons, or press P, H or W. A held key toggles at each repeat. |
 | Leave a handprint | Use the fourth, or press M, while a scene is being painted. |
+
+The miniature can be a second behind the wall, and stays so while the story waits.
 
 For a moment after you come back to now, nobody can be chosen and no new pebble can be found, so a double click does neither. Nothing is saved, so a reload starts with a new pebble.
 
@@ -35,7 +37,7 @@ A swipe that begins on the page stays on it, and the browser's Back button still
 
 ## Screens
 
-The page fits any screen that's at least **320 by 454, or 480 by 320, or 640 by 280**, with a finger or a mouse. At every moment, the wall, the miniature, the round window, the caption, the time left and each button can be seen whole. None covers another, except that the round window may lie over the wall. On a small screen it's the wall and the window that give up room, and never the words or the four small buttons.
+The page fits any screen that's at least **320 by 454, or 480 by 320, or 640 by 280**, with a finger or a mouse. At every moment, the wall, the miniature, the round window, the caption, the time left and each button can be seen whole. None covers another, except that the round window may lie over the wall. On squarer screens it can hide part of a small animal there. On a small screen it's the wall and the window that give up room, and never the words or the four small buttons.
 
 In a light or a dark contrast theme, the buttons take the theme's colors. One that's on is filled with its highlight, and the dimmed hand is faded and has a dashed edge.
 
@@ -50,7 +52,7 @@ The button is dimmed, and M does nothing:
 - by the river, while the host walks to its next scene, and at the end
 - while you look back or see the whole mural, since a finished scene stays finished
 
-The hand is there within five seconds, and usually two. It waits for a scene's first forty strokes, which are the host's. A press in a pause is kept until the story goes on. It goes in the emptiest place that's clear of every animal, the child, the round window and the tree of the scene before. It's dark with a pale edge by day, and pale with a dark edge by night. Another pebble starts with no hands.
+The hand usually takes two seconds, and about five at most. One took 5.13, with seed 608,708. It waits for a scene's first forty strokes, which are the host's. A press in a pause is kept until the story goes on. It goes in the emptiest place that's clear of every animal, the child, the round window and the tree of the scene before. It's dark with a pale edge by day, and pale with a dark edge by night. Another pebble starts with no hands.
 
 ## Its rules
 
@@ -83,7 +85,7 @@ These are **only tested**:
 - Animals read from their first strokes. For every species in every shared scene, and in its own, the body, head and legs are all among the first thirty, and so is the whole child. The plates, sail, frill, crest, horns or club that tell a species are begun by the thirtieth and whole by the fortieth, whose speck flies within four seconds. Only fine things such as teeth and small spines are then missing from the outline. That they look like their species was judged by eye.
 - In a host's own scene, the bodies, heads and legs of the other dinosaurs come after the host's and before any scenery. They're paler than the host, every head shows, and nothing covers the middle of the host's head or of what tells its species. Each scene has a test of its action, such as that the club touches a shin, and the host's shadow walks into the very pose that's painted. That the action is plain, and the landscape handsome, was judged by eye.
 - A portrait, a skeleton, a cloud and a pterosaur keep all their strokes even when they're put off the wall. As before, a small or distant animal is planned without its teeth and small spines.
-- Every scene has a place for a hand, with any host and with generated seeds. There it touches no animal, no paint covers it, and the round window stays below it. The button is bright from each scene's first speck till at least its 718th, and a hand has one mineral and comes within five seconds. On a GPU, a palm and five digits show on the wall by day and by night, after sliding back and in the whole mural, and the miniature has a spot for them. No other scene has one, and nor has the next pebble.
+- Every scene has a place for a hand, with any host and with generated seeds. There it touches no animal, no paint covers it, and the round window stays below it. The button is bright from each scene's first speck till at least its 718th, and a hand has one mineral and, with three pebbles, comes within five seconds. On a GPU, a palm and five digits show on the wall by day and by night, after sliding back and in the whole mural, and the miniature has a spot for them. No other scene has one, and nor has the next pebble.
 - The canyon's arch is in one piece, and its firs stand upright on top of it. That it looks like weathered stone was judged by eye.
 - Each part of the page is whole and covers no other. That's tested at the three smallest screens and about 230 others, with a finger and a mouse, at the moments that have the longest words. The words are measured in Liberation Serif alone, and a phone's own font may be wider.
 - In Chromium's light and dark contrast themes, each word and icon below the wall has a contrast of at least 3 to 1 at a choice and while looking back from it. The time left, the focus, a button that's on and the dimmed hand all show.
