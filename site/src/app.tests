@@ -1,8 +1,9 @@
 import shading { vec2 }
 import test_tabs { BrowserTab, TestColor, becomes_true, css, open_tab, wait }
-import ./looking {
-  brightness, colors_of, count, detail, let_pass, open_world, skip_to, skip_to_choice, slide_to,
-  spent, title, wall_color, wall_colors,
+import ./looking { brightness, colors_of, count, wall_color, wall_colors }
+import ./viewer {
+  detail, hurry_to, let_go, let_pass, move_to, open_world, press_at, put_down, skip_to,
+  skip_to_choice, slide_to, spent, the_choice, the_end, title,
 }
 
 with test_tabs
@@ -50,12 +51,10 @@ test "seasons pass, three animals come by, and the one that's touched is painted
   sky = wall_color(tab, 50, 6)
   expect sky.b > sky.r and count(wall_colors(tab, 30, 88, 70, 10), :plaster) > 0
 
-  skip_to(tab, "Who will swallow it?")
+  skip_to(tab, the_choice)
   expect tab.texts(css("#caption button strong")) == ["Allosaurus", "Brachiosaurus", "Stegosaurus"]
   for x in [30.0, 74.0, 118.0] { expect brightness(wall_color(tab, x, 55)) < 110 }
-  tab.point_at(css("#wall"), 552.0, 228.0)
-  tab.pointer_down()
-  tab.pointer_up()
+  press_at(tab, :mouse, 552.0, 228.0)
   expect title(tab) == "Stegosaurus comes down to the water"
   expect detail(tab)
     == "150 million years ago · 44.0 mm, malachite showing · 3,200 of 16,800 specks spent"
@@ -68,7 +67,7 @@ test "shadows and clouds show the plates, sail, crest and frills that tell their
   set_time_limit(40m)
   tab = open_world()
   for name in ["Stegosaurus", "Spinosaurus"] {
-    skip_to(tab, "Who will swallow it?")
+    skip_to(tab, the_choice)
     tab.click(name)
   }
 
@@ -88,7 +87,7 @@ test "shadows and clouds show the plates, sail, crest and frills that tell their
   let_pass(tab, 6s)
   expect count(wall_colors(tab, 104, 46, 4, 4), :violet) == 100
 
-  skip_to(tab, "This is what the pebble paid for")
+  skip_to(tab, the_end)
   expect spent(tab) == 16_800
   slide_to(tab, 3280)
   for (x, y) in [(58.2, 11.4), (79.0, 33.8), (94.0, 4.8), (123.7, 23.6)] {
@@ -102,11 +101,11 @@ test "a fish and two locked heads can be made out, and are the same at the end a
   set_time_limit(40m)
   tab = open_world()
   for name in ["Allosaurus", "Spinosaurus"] {
-    looking.hurry_to(tab, "Who will swallow it?")
+    hurry_to(tab, the_choice)
     tab.click(name)
   }
 
-  looking.hurry_to(tab, "Spinosaurus: Fishing")
+  hurry_to(tab, "Spinosaurus: Fishing")
   expect becomes_true(1m, () => spent(tab) == 8000)
   let_pass(tab, 3s)
   dried = wall_colors(tab, 30, 0, 130, 100) + wall_colors(tab, 116, 30, 12, 24)
@@ -114,19 +113,19 @@ test "a fish and two locked heads can be made out, and are the same at the end a
   expect brightness(wall_color(tab, 116, 37)) < 80  // That's the snout that holds the first.
 
   for name in ["Gallimimus", "Triceratops"] {
-    looking.hurry_to(tab, "Who will swallow it?")
+    hurry_to(tab, the_choice)
     tab.click(name)
   }
 
   // Just after the fortieth speck has landed, the host has its lowered face and its frill.
-  looking.hurry_to(tab, "Triceratops: Locked horns")
+  hurry_to(tab, "Triceratops: Locked horns")
   expect becomes_true(1m, () => spent(tab) >= 13_640)
   let_pass(tab, 1.5s)
   expect [wall_color(tab, 78, 75), wall_color(tab, 75.5, 59)].all(
     color => looking.hue(color) == :violet
   )
 
-  skip_to(tab, "This is what the pebble paid for")
+  skip_to(tab, the_end)
   slide_to(tab, 17 * 160 + 80)
   [host, between, rival] =
     [78.0, 86.0, 94.0].map(x => brightness(wall_color(tab, x, 76))) else panic("three")
@@ -170,7 +169,7 @@ test "sliding back shows a finished scene exactly as it was, and the stone as it
   expect brightness(bark) < 80
   tab.click("Back to now")
 
-  skip_to(tab, "Who will swallow it?")
+  skip_to(tab, the_choice)
   tab.click("Allosaurus")
   skip_to(tab, "Allosaurus: A cough by the river")
   let_pass(tab, 5s, drawn: 0s)  // The present has now left the scene before.
@@ -234,7 +233,7 @@ fn lines_in_miniature(tab: BrowserTab) -> List<F64> {
 test "dragging the wall, the wheel and the arrow keys look back, and the story waits meanwhile" {
   set_time_limit(40m)
   tab = open_world()
-  skip_to(tab, "Who will swallow it?")
+  skip_to(tab, the_choice)
   tab.press("left")
   let_pass(tab, 30s)
   expect title(tab) == "Diplodocus: Under the silt"
@@ -242,14 +241,13 @@ test "dragging the wall, the wheel and the arrow keys look back, and the story w
   let_pass(tab, 1s)
   expect title(tab) == "Diplodocus: A crossing in flood"
 
-  tab.point_at(css("#wall"), 60.0, 100.0)
-  tab.pointer_down()
-  tab.point_at(css("#wall"), 700.0, 100.0)
+  put_down(tab, :mouse, 60.0, 100.0)
+  move_to(tab, :mouse, 700.0, 100.0)
   let_pass(tab, 1s)
-  tab.pointer_up()
+  let_go(tab, :mouse)
   expect title(tab) == "Diplodocus: The nesting ground"
   tab.press("escape")
-  expect title(tab) == "Who will swallow it?"
+  expect title(tab) == the_choice
 }
 
 fn middle_of_window(tab: BrowserTab) -> List<TestColor> {
@@ -262,7 +260,7 @@ test "a child pockets the tiny stone, and the whole mural has a color for each l
   set_time_limit(40m)
   tab = open_world()
   skip_to(tab, "She puts it in her pocket")
-  skip_to(tab, "This is what the pebble paid for")
+  skip_to(tab, the_end)
   expect detail(tab) == "Today · 10.0 mm, worn to its core · 16,800 of 16,800 specks spent"
   expect 0 < count(middle_of_window(tab), :red) < 10
   slide_to(tab, 3280)
@@ -275,9 +273,7 @@ test "a child pockets the tiny stone, and the whole mural has a color for each l
     expect count(looking.colors_in(tab, 220, 54 + F64(row) * 77, 440, 24), color) > 30
   }
 
-  tab.point_at(css("#wall"), 500.0, 40.0)
-  tab.pointer_down()
-  tab.pointer_up()
+  press_at(tab, :mouse, 500.0, 40.0)
   let_pass(tab, 2s)
   expect title(tab) == "Diplodocus: A crossing in flood"
 
@@ -292,7 +288,7 @@ test "a child pockets the tiny stone, and the whole mural has a color for each l
 test "the stone is the same size beside the whole mural as it is by the river" {
   set_time_limit(40m)
   tab = open_world()
-  skip_to(tab, "Who will swallow it?")
+  skip_to(tab, the_choice)
   tab.press("p")
   by_the_river = span_in_window(tab, is_malachite)
   tab.press("w")
@@ -309,7 +305,7 @@ test "the core keeps its size at the end, and the young stone just fills its dot
   core = span_in_window(tab, is_core)
   expect young > 80 and core > 12
 
-  skip_to(tab, "This is what the pebble paid for")
+  skip_to(tab, the_end)
   expect (span_in_window(tab, is_core) - core).abs() < 3
   dotted = span_in_window(tab, color => brightness(color) > 90)
   slide_to(tab, 0)

@@ -1,31 +1,20 @@
 // Tests that a press does what the viewer meant by it. None of them needs the picture.
 import test_tabs { BoundingBox, BrowserTab, becomes_true, css, wait }
-import ./looking { hurry_to, is_within, open_world, title }
+import ./viewer {
+  handprint, hurry_to, is_within, look_back, open_world, place, press_at, the_choice, the_end,
+  title,
+}
 
 with test_tabs
 
-const the_choice = "Who will swallow it?"
-const the_end = "This is what the pebble paid for"
-
-// Clicks whatever is at a place in a box, which runs from 0 at its left to 1 at its right.
-fn click_in(tab: BrowserTab, box: BoundingBox, across: F64) {
-  tab.point_at(css("main"), box.x + box.width * across, box.y + box.height / 2)
-  tab.pointer_down()
-  tab.pointer_up()
-}
-
-// The pointer stays where it is, even if the first click takes the button away.
+// The pointer stays where it is, even if the first click takes the button away. `across` runs from
+// 0 at the button's left to 1 at its right.
 fn click_twice(tab: BrowserTab, button: Str, across: F64) {
   box = tab.bounding_box(button)
-  click_in(tab, box, across)
-  wait(200ms)
-  click_in(tab, box, across)
-  wait(2s)
-}
-
-fn look_back(tab: BrowserTab) {
-  tab.press("left")
-  wait(1s)
+  for pause in [200ms, 2s] {
+    press_at(tab, :mouse, box.x + box.width * across, box.y + box.height / 2)
+    wait(pause)
+  }
 }
 
 test "a double click on Back to now keeps the finished mural" {
@@ -157,7 +146,8 @@ test "on any screen, each name comes with its scene's title, and they and the ti
     }
 
     // It's now 320 pixels wide.
-    click_in(tab, tab.bounding_box(offer[2]), 0.5)
+    box = tab.bounding_box(offer[2])
+    press_at(tab, :mouse, box.x + box.width / 2, box.y + box.height / 2)
     expect title(tab) == "{offer[2]} comes down to the water"
   }
 }
@@ -171,7 +161,7 @@ fn titles_of_a_mural(tab: BrowserTab) -> List<Text> {
 
   hurry_to(tab, the_end)
   List.filled_by(21, scene => {
-    looking.slide_to(tab, scene * 160 + 80, drawn: 0s)
+    viewer.slide_to(tab, scene * 160 + 80, drawn: 0s)
     title(tab)
   })
 }
@@ -208,13 +198,10 @@ test "on a phone, a touch on the miniature's second scene goes to that scene" {
   tab = open_world()
   hurry_to(tab, the_choice)
   tab.resize(390, 664)
-  click_in(tab, tab.bounding_box(css("#strip")), 1.2 / 21)
+  box = tab.bounding_box(css("#strip"))
+  press_at(tab, :mouse, box.x + box.width * 1.2 / 21, box.y + box.height / 2)
   wait(1s)
   expect title(tab) == "Diplodocus: The nesting ground"
-}
-
-fn place(tab: BrowserTab) -> F64 {
-  tab.value("Place along the mural").to_float() else panic("a slider's value is a number")
 }
 
 test "on any screen, the marker goes to within a pixel of a press on the miniature, and follows it" {
@@ -227,13 +214,13 @@ test "on any screen, the marker goes to within a pixel of a press on the miniatu
     for scenes in [0.1, 0.5, 1.2, 1.5, 6.0, 10.5, 18.8, 19.5, 20.7] {
       tab.point_at(css("#strip"), box.width * scenes / 21, 10.0)
       tab.pointer_down()
-      expect (place(tab) - scenes * 160).abs() <= 3360 / box.width
+      expect (F64(place(tab)) - scenes * 160).abs() <= 3360 / box.width
 
       // A drag may stray off the miniature. Once it's let go, the pointer moves nothing.
       tab.point_at(css("#strip"), box.width * 3 / 21, -30.0)
       tab.pointer_up()
       tab.point_at(css("#strip"), box.width / 2, 10.0)
-      expect (place(tab) - 480).abs() <= 3360 / box.width
+      expect (F64(place(tab)) - 480).abs() <= 3360 / box.width
     }
   }
 }
@@ -252,11 +239,11 @@ test "from anywhere, the arrows visit the middle of each scene in turn, and stop
   set_time_limit(10m)
   tab = open_world()
   hurry_to(tab, the_end)
-  stops = [0.0][..] + List.filled_by(21, scene => F64(scene) * 160 + 80) + [3328.0]
+  stops = [0][..] + List.filled_by(21, scene => scene * 160 + 80) + [3328]
   for start in [0, 79, 81, 160, 1680, 3281, 3328] {
     for (key, ahead) in [
-      ("left", stops.filter(stop => stop < F64(start)).reversed()),
-      ("right", stops.filter(stop => stop > F64(start))),
+      ("left", stops.filter(stop => stop < start).reversed()),
+      ("right", stops.filter(stop => stop > start)),
     ] {
       tab.type("Place along the mural", "{start}")
       for stop in ahead {
@@ -265,18 +252,16 @@ test "from anywhere, the arrows visit the middle of each scene in turn, and stop
       }
 
       tab.press(key)
-      expect place(tab) == (if key == "left" { 0.0 } else { 3328.0 })
+      expect place(tab) == (if key == "left" { 0 } else { 3328 })
     }
   }
 }
-
-const handprint = "Leave a handprint"
 
 test "the handprint's button is bright only while the scene that's in view can take a hand" {
   set_time_limit(8m)
   tab = open_world()
   expect tab.is_disabled(handprint)
-  looking.hurry_to_speck(tab, 266)
+  viewer.hurry_to_speck(tab, 266)
   expect not tab.is_disabled(handprint)
   for away in ["left", "w"] {
     tab.press(away)

@@ -1,12 +1,11 @@
 // Tests that everything fits on the screen. None of them needs the picture.
 import random
 import test_tabs { BoundingBox, BrowserTab, css, wait }
-import ./looking { Device, detail, hurry_to, is_within, open_on, title }
+import ./viewer {
+  Device, detail, hurry_to, is_within, open_on, press_at, the_choice, the_end, title,
+}
 
 with test_tabs
-
-const the_choice = "Who will swallow it?"
-const the_end = "This is what the pebble paid for"
 
 // The wall and the round window come first.
 const parts = "#wall, #window, #strip, h2, #caption p, #countdown, #choices button, #tools button"
@@ -27,17 +26,6 @@ fn expect_all_in_sight(tab: BrowserTab, width: Int, height: Int) {
 
   expect boxes.size >= 9 and faults == []
   expect not tab.overflows_horizontally(css("h2, #caption p, #choices, button"))
-}
-
-fn press_at(tab: BrowserTab, device: Device, x: F64, y: F64) {
-  if device == :mouse {
-    tab.point_at(css("main"), x, y)
-    tab.pointer_down()
-    tab.pointer_up()
-  } else {
-    tab.finger_down(css("main"), x, y)
-    tab.finger_up()
-  }
 }
 
 test "on a phone on its side, a touch on the last letter of Gallimimus chooses it" {
@@ -80,7 +68,7 @@ test "on a phone on its side, the whole caption shows, looking back and at the e
   tab = open_on(:touch_screen, 568, 320)
   screens = [(568, 320), (640, 280), (667, 331)]
   hurry_to(tab, the_choice)
-  looking.slide_to(tab, 400, drawn: 0s)
+  viewer.slide_to(tab, 400, drawn: 0s)
   tab.set_gpu_drawing(false)
   expect title(tab) == "Diplodocus: A crossing in flood"
   expect detail(tab).ends_with("2,000 of 16,800 specks spent")

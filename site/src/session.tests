@@ -1,15 +1,17 @@
 // Tests that a touch, a click or a drag does its own job, and never leaves the page.
 import random
 import test_tabs { BrowserTab, becomes_true, css, wait }
-import ./looking { Device, open_on, spent, title }
+import ./viewer {
+  Device, let_go, move_to, open_on, place, press_at, put_down, spent, the_choice, title,
+}
 
 with test_tabs
 
 // Slides a finger from one place on the screen to another.
 fn swipe(tab: BrowserTab, from: (F64, F64), to: (F64, F64)) {
-  tab.finger_down(css("main"), from.0, from.1)
-  tab.finger_move(css("main"), to.0, to.1)
-  tab.finger_up()
+  put_down(tab, :touch_screen, from.0, from.1)
+  move_to(tab, :touch_screen, to.0, to.1)
+  let_go(tab, :touch_screen)
   wait(1s)
 }
 
@@ -74,26 +76,24 @@ test "no swipe leaves the page, wherever it begins, whichever way it goes, with 
 
 fn paused_at_the_choice(device: Device) -> BrowserTab {
   tab = open_on(device, 390, 664)
-  looking.hurry_to(tab, "Summer comes to the river")
-  expect becomes_true(10s, () => title(tab) == "Who will swallow it?")
+  viewer.hurry_to(tab, "Summer comes to the river")
+  expect becomes_true(10s, () => title(tab) == the_choice)
   wait(2s)
   tab.click("Pause")
   tab
 }
 
-// Lets go once the page has said that it has no GPU, and then waits for the picture.
-fn lose_picture(tab: BrowserTab, let_go: fn()) {
+// `meanwhile` is called once the page has said that it has no GPU. Then the picture comes back.
+fn lose_picture(tab: BrowserTab, meanwhile: fn()) {
   tab.lose_gpu(missing_for: 5s)
   wait(3s)
   expect tab.is_visible("This page needs WebGPU.")
-  let_go()
+  meanwhile()
   wait(7s)
 }
 
-fn place(tab: BrowserTab) -> Text { tab.value("Place along the mural") }
-
 // Drags the wall and stops before letting go. It gives the place that was reached, and comes back.
-fn place_after_mouse_drag(tab: BrowserTab) -> Text {
+fn place_after_mouse_drag(tab: BrowserTab) -> Int {
   tab.point_at(css("#wall"), 40.0, 30.0)
   tab.pointer_down()
   tab.point_at(css("#wall"), 340.0, 30.0)
@@ -110,8 +110,7 @@ test "a touch chooses a shadow, though a finger was on the wall when the picture
   tab = paused_at_the_choice(:touch_screen)
   tab.finger_down(css("#wall"), 100.0, 30.0)
   lose_picture(tab, () => tab.finger_up())
-  tab.finger_down(css("#wall"), 285.0, 155.0)
-  tab.finger_up()
+  press_at(tab, :touch_screen, 285.0, 155.0)
   expect title(tab) == "Stegosaurus comes down to the water"
 }
 
@@ -138,24 +137,6 @@ type Ending =
 // A mouse has no second finger, and nothing cancels its drag.
 fn Ending.suits(self, device: Device) -> Bool {
   device == :touch_screen or self is not :canceled | :second_finger
-}
-
-fn put_down(tab: BrowserTab, device: Device, x: F64, y: F64) {
-  if device == :touch_screen { return tab.finger_down(css("main"), x, y) }
-  tab.point_at(css("main"), x, y)
-  tab.pointer_down()
-}
-
-fn move_to(tab: BrowserTab, device: Device, x: F64, y: F64) {
-  if device == :mouse {
-    tab.point_at(css("main"), x, y)
-  } else {
-    tab.finger_move(css("main"), x, y)
-  }
-}
-
-fn let_go(tab: BrowserTab, device: Device) {
-  if device == :mouse { tab.pointer_up() } else { tab.finger_up() }
 }
 
 fn drag_across(tab: BrowserTab, device: Device, y: F64, ending: Ending) {
@@ -185,17 +166,13 @@ fn drag_across(tab: BrowserTab, device: Device, y: F64, ending: Ending) {
 type Gesture = tap_hurry | tap_a_scene | drag_wall | drag_miniature | hover_and_right_click
 
 // Goes back to now by the keys alone, makes a gesture, and says what came of it.
-fn outcome(tab: BrowserTab, device: Device, gesture: Gesture) -> (Text, Int) {
+fn outcome(tab: BrowserTab, device: Device, gesture: Gesture) -> (Int, Int) {
   tab.type("Place along the mural", "3360")
   match gesture {
-    :tap_hurry => {
-      put_down(tab, device, if device == :mouse { 290.0 } else { 260.0 }, 636.0)
-      let_go(tab, device)
-    }
+    :tap_hurry => press_at(tab, device, if device == :mouse { 290.0 } else { 260.0 }, 636.0)
     :tap_a_scene => {
       tab.press("w")
-      put_down(tab, device, 150.0, 100.0)
-      let_go(tab, device)
+      press_at(tab, device, 150.0, 100.0)
     }
     :drag_wall | :drag_miniature => {
       y = if gesture == :drag_wall { 30.0 } else { 293.0 }
@@ -217,12 +194,12 @@ fn outcome(tab: BrowserTab, device: Device, gesture: Gesture) -> (Text, Int) {
 }
 
 // Each gives the place along the mural, where now is 720, and how many of the buttons are on.
-table usual(gesture: Gesture) -> (Str, Int) {
-  :tap_hurry             => ("720", 2)
-  :tap_a_scene           => ("240", 1)
-  :drag_wall             => ("702", 1)
-  :drag_miniature        => ("495", 1)
-  :hover_and_right_click => ("720", 1)
+table usual(gesture: Gesture) -> (Int, Int) {
+  :tap_hurry             => (720, 2)
+  :tap_a_scene           => (240, 1)
+  :drag_wall             => (702, 1)
+  :drag_miniature        => (495, 1)
+  :hover_and_right_click => (720, 1)
 }
 
 test "each gesture does its usual job, wherever the drag before it was and however that ended" {
@@ -235,7 +212,7 @@ test "each gesture does its usual job, wherever the drag before it was and howev
       for gesture in Gesture.all {
         drag_across(tab, device, y, ending)
         (reached, pressed) = outcome(tab, device, gesture)
-        if (reached[..], pressed) != usual(gesture) {
+        if (reached, pressed) != usual(gesture) {
           wrong.push("{gesture.name} gave {reached}, {pressed} after {part} {ending.name}")
         }
       }

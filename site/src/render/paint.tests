@@ -2,13 +2,14 @@
 import test_tabs { BrowserTab, becomes_true, css, wait }
 import ../art/hand { Probe }
 import ../layout { Area }
-import ../looking { brightness, hurry_to, hurry_to_speck, let_pass, open_world, slide_to, title }
+import ../looking { brightness }
+import ../viewer {
+  handprint, hurry_to, hurry_to_speck, let_pass, one_frame, open_world, slide_to, the_choice,
+  the_end, title,
+}
 import ./studio { area_of, in_miniature, in_whole_mural }
 
 with test_tabs
-
-const handprint = "Leave a handprint"
-const one_frame = 500ms
 
 // `scene` is where a scene is on the screen, and `at` is a place within it.
 fn level(tab: BrowserTab, scene: Area, at: Vec2) -> Int {
@@ -54,8 +55,8 @@ test "two hands stay in their scenes, the miniature and the whole mural, till an
   expect second.size == 1
 
   // The miniature is drawn only while the story moves.
-  looking.skip_to(tab, "She puts it in her pocket")
-  hurry_to(tab, "This is what the pebble paid for")
+  viewer.skip_to(tab, "She puts it in her pocket")
+  hurry_to(tab, the_end)
   for scene, left in [first, second] {
     slide_to(tab, scene * 160 + 80, drawn: one_frame)
     expect hands_on_wall(tab) == left
@@ -99,11 +100,11 @@ test "a press in a pause changes nothing on the wall, and its hand comes when th
   go_a_third_into(tab, 0)
   tab.press("p")
   let_pass(tab, 1s)
-  (before, spent) = (sky(tab), looking.spent(tab))
+  (before, spent) = (sky(tab), viewer.spent(tab))
   tab.press("m")
   expect tab.is_disabled(handprint)
   let_pass(tab, 1m)
-  expect sky(tab) == before and looking.spent(tab) == spent and hands_on_wall(tab) == []
+  expect sky(tab) == before and viewer.spent(tab) == spent and hands_on_wall(tab) == []
   tab.press("p")
   let_pass(tab, 5s)
   expect hands_on_wall(tab).size == 1
@@ -113,7 +114,7 @@ test "a hand shows above the wall of horns, and in the night of the new star" {
   set_time_limit(40m)
   tab = open_world()
   for name in ["Stegosaurus", "Iguanodon", "Styracosaurus"] {
-    hurry_to(tab, "Who will swallow it?")
+    hurry_to(tab, the_choice)
     tab.click(name)
   }
 

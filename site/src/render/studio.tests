@@ -1,16 +1,14 @@
 // Tests that a finished scene stays as it is on the screen, wherever it's shown.
 import test_tabs { BrowserTab, TestColor, becomes_true, css }
-import ../looking { brightness, detail, let_pass, skip_to, slide_to }
+import ../looking { brightness }
+import ../viewer { has_spent, let_pass, one_frame, skip_to, slide_to, the_end }
 
 with test_tabs
-
-// Drawing is most of what these tests cost.
-const one_frame = 500ms
 
 // On a tall screen the round window is below the wall, and hides none of it. This one shows a scene
 // and 20 units on each side, with three pixels to a unit.
 fn open_tall_world() -> BrowserTab {
-  tab = looking.open_world()
+  tab = viewer.open_world()
   tab.resize(600, 667)
   tab
 }
@@ -23,11 +21,6 @@ fn skip_to_dried(tab: BrowserTab, scene: Int) {
   tab.click("Hurry")
   expect becomes_true(10s, () => has_spent(tab, scene * 800 + 800))
   let_pass(tab, 3.5s)  // A whole second is drawn, so that the miniature is too.
-}
-
-// The caption has no count while there's a choice to make.
-fn has_spent(tab: BrowserTab, specks: Int) -> Bool {
-  not detail(tab).is_empty() and looking.spent(tab) >= specks
 }
 
 fn look_at(tab: BrowserTab, scene: Int) { slide_to(tab, scene * 160 + 80, drawn: one_frame) }
@@ -132,7 +125,7 @@ test "each scene, its join with the next and its miniature look at the end as th
       else => continue
     }
 
-    expect scene % 4 == 0 or looking.title(tab) == "Winter comes to the river"
+    expect scene % 4 == 0 or viewer.title(tab) == "Winter comes to the river"
     look_at(tab, scene)
     dried.expect_unchanged(tab)
     tab.click("Back to now")
@@ -144,7 +137,7 @@ test "each scene, its join with the next and its miniature look at the end as th
   face = last.face.filter(dot => not on_wall(135, 44.5, 3, 3).has(dot.at))
   scenes.push(Finished { ..last, face, trunk: [], dark_join: [] })
 
-  skip_to(tab, "This is what the pebble paid for")
+  skip_to(tab, the_end)
   var originals = List<List<Pixel>>()
   for scene, dried in scenes {
     look_at(tab, scene)
