@@ -1,4 +1,5 @@
-// Tests that a touch, a click or a drag does its own job, and never leaves the page.
+// Tests of the gestures in controls.stet: that a touch, a click or a drag does its own job, and
+// never leaves the page.
 import random
 import test_tabs { BrowserTab, becomes_true, css, wait }
 import ./viewer {

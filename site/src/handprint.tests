@@ -1,13 +1,15 @@
 // Tests that a handprint shows on the screen, where it was asked for and nowhere else.
+import shading { Vec2, vec2 }
 import test_tabs { BrowserTab, becomes_true, css, wait }
-import ../art/hand { Probe }
-import ../layout { Area }
-import ../looking { brightness }
-import ../viewer {
+import ./art/hand { Probe }
+import ./art/sketch
+import ./layout { Area }
+import ./looking { brightness }
+import ./render/studio { area_of, in_miniature, in_whole_mural }
+import ./viewer {
   handprint, hurry_to, hurry_to_speck, let_pass, one_frame, open_world, slide_to, the_choice,
   the_end, title,
 }
-import ./studio { area_of, in_miniature, in_whole_mural }
 
 with test_tabs
 
