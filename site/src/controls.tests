@@ -83,8 +83,7 @@ test "the time to choose runs out with the story, and whoever takes the pebble g
   set_time_limit(8m)
   tab = open_world()
   expect tab.count(css("progress")) == 0
-  hurry_to(tab, "Summer comes to the river")
-  expect becomes_true(10s, () => title(tab) == the_choice)
+  viewer.hurry_to_start_of_choice(tab)
   expect seconds_left(tab) >= 15.5
   wait(8s)
   half = seconds_left(tab)

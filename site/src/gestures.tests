@@ -1,10 +1,8 @@
 // Tests of the gestures in controls.stet: that a touch, a click or a drag does its own job, and
 // never leaves the page.
 import random
-import test_tabs { BrowserTab, becomes_true, css, wait }
-import ./viewer {
-  Device, let_go, move_to, open_on, place, press_at, put_down, spent, the_choice, title,
-}
+import test_tabs { BrowserTab, css, wait }
+import ./viewer { Device, let_go, move_to, open_on, place, press_at, put_down, spent, title }
 
 with test_tabs
 
@@ -77,8 +75,7 @@ test "no swipe leaves the page, wherever it begins, whichever way it goes, with 
 
 fn paused_at_the_choice(device: Device) -> BrowserTab {
   tab = open_on(device, 390, 664)
-  viewer.hurry_to(tab, "Summer comes to the river")
-  expect becomes_true(10s, () => title(tab) == the_choice)
+  viewer.hurry_to_start_of_choice(tab)
   wait(2s)
   tab.click("Pause")
   tab

@@ -79,7 +79,8 @@ fn hurry_until(tab: BrowserTab, has_arrived: fn() -> Bool) {
   tab.click("Hurry")
 }
 
-// Hurries on until the caption has this title.
+// Hurries on until the caption has this title. A hurried frame is two seconds of the story, so it
+// can step over a title that lasts less than that, as the summer's does.
 pub fn hurry_to(tab: BrowserTab, wanted: Str) { hurry_until(tab, () => title(tab) == wanted) }
 
 // Hurries on until about this many specks have flown.
@@ -93,11 +94,15 @@ pub fn skip_to(tab: BrowserTab, wanted: Str) {
   let_pass(tab, 1s)
 }
 
-// Hurries on to the next choice, and stops just after the passing shadows have come into view.
-pub fn skip_to_choice(tab: BrowserTab) {
-  skip_to(tab, "Spring comes to the river")
-  tab.set_gpu_drawing(false)
+// Hurries as far as the spring, and then waits for the first frame of the choice.
+pub fn hurry_to_start_of_choice(tab: BrowserTab) {
+  hurry_to(tab, "Spring comes to the river")
   expect becomes_true(10s, () => title(tab) == the_choice)
+}
+
+// The same, and then draws the second in which the passing shadows come into view.
+pub fn skip_to_choice(tab: BrowserTab) {
+  hurry_to_start_of_choice(tab)
   let_pass(tab, 1s)
 }
 
