@@ -1,7 +1,7 @@
 // Tests that a press does what the viewer meant by it. None of them needs the picture.
 import test_tabs { BoundingBox, BrowserTab, becomes_true, css, wait }
 import ./viewer {
-  handprint, hurry_to, is_within, look_back, open_world, place, press_at, the_choice, the_end,
+  handprint, hurry_to, common_screens, look_back, open_world, place, press_at, the_choice, the_end,
   title,
 }
 
@@ -35,14 +35,12 @@ test "on a phone, a second tap on the whole mural's button closes it" {
   expect tab.texts(css("#tools [aria-pressed=true]")) == []
 }
 
-const screens: List<(Int, Int)> = [(320, 568), (390, 664), (667, 331), (1280, 720)]
-
 test "on any screen, a double click that comes back to now does nothing more" {
   set_time_limit(10m)
   (tab, moment) = (open_world(), each(the_choice, the_end))
   hurry_to(tab, moment)
   tab.click("Pause")
-  for (width, height) in screens {
+  for (width, height) in common_screens {
     tab.resize(width, height)
     for across in [0.1, 0.5, 0.9] {
       look_back(tab)
@@ -68,7 +66,7 @@ test "on any screen, the four buttons stay where they are, whatever appears besi
 
 fn toggles_on_each_screen(tab: BrowserTab) -> List<BoundingBox> {
   tab.set_gpu_drawing(false)
-  screens.flat_map(((width, height)) => {
+  common_screens.flat_map(((width, height)) => {
     tab.resize(width, height)
     tab.bounding_boxes(css("#tools .icon"))
   })
@@ -106,10 +104,6 @@ test "the time to choose runs out with the story, and whoever takes the pebble g
   hurry_to(tab, "Stegosaurus: A tail full of spikes")
 }
 
-fn overlaps(a: BoundingBox, b: BoundingBox) -> Bool {
-  a.x < b.x + b.width and b.x < a.x + a.width and a.y < b.y + b.height and b.y < a.y + a.height
-}
-
 const offers: List<List<Text>> = [
   [
     "Allosaurus",
@@ -124,27 +118,12 @@ const offers: List<List<Text>> = [
   ["Tyrannosaurus", "The ambush", "Triceratops", "Locked horns", "Ankylosaurus", "The club"],
 ]
 
-test "on any screen, each name comes with its scene's title, and they and the time left cover nothing" {
+test "each name comes with its scene's title, and a click on it chooses, even on a small phone" {
   set_time_limit(10m)
-  tab = open_world()
+  tab = viewer.open_on(:mouse, 320, 568)
   for offer in offers {
     hurry_to(tab, the_choice)
     expect tab.texts(css("#choices strong, #choices small")) == offer
-    for (width, height) in [(568, 320)][..] + screens.reversed() {
-      tab.resize(width, height)
-      parts = tab.bounding_boxes(css("#choices button, #countdown, h2"))
-      rest = tab.bounding_boxes(css("#wall, #strip, #window, #tools button"))
-      expect parts.size == 5 and tab.bounding_box(css("progress")).width > 50
-      for k, part in parts {
-        expect is_within(part, tab.bounding_box(css("main")))
-        expect not (parts[..k] + rest).any(other => overlaps(part, other))
-      }
-
-      words = tab.bounding_boxes(css("#choices strong, #choices small"))
-      for k, word in words { expect is_within(word, parts[2 + k / 2]) }
-    }
-
-    // It's now 320 pixels wide.
     box = tab.bounding_box(offer[2])
     press_at(tab, :mouse, box.x + box.width / 2, box.y + box.height / 2)
     expect title(tab) == "{offer[2]} comes down to the water"
@@ -207,7 +186,7 @@ test "on any screen, the marker goes to within a pixel of a press on the miniatu
   set_time_limit(10m)
   tab = open_world()
   hurry_to(tab, the_end)
-  for (width, height) in screens {
+  for (width, height) in common_screens {
     tab.resize(width, height)
     box = tab.bounding_box(css("#strip"))
     for scenes in [0.1, 0.5, 1.2, 1.5, 6.0, 10.5, 18.8, 19.5, 20.7] {
@@ -282,42 +261,5 @@ test "the handprint's button is bright only while the scene that's in view can t
   for moment in [the_choice, the_end] {
     hurry_to(tab, moment)
     expect tab.is_disabled(handprint)
-  }
-}
-
-fn expect_buttons_clear(tab: BrowserTab, showing: Str) {
-  for (width, height) in [(568, 320)][..] + screens {
-    tab.resize(width, height)
-    buttons = tab.bounding_boxes(css("#tools .icon"))
-    parts = buttons + tab.bounding_boxes(css("#tools .primary, #choices button, #countdown, h2"))
-    expect buttons.size == 4 and buttons.all(box => box.width >= 32) and tab.is_visible(showing)
-    for k, part in parts {
-      expect is_within(part, tab.bounding_box(css("main")))
-      expect not parts[..k].any(other => overlaps(part, other))
-    }
-  }
-}
-
-test "on any screen, all four small buttons are seen whole, and cover nothing" {
-  set_time_limit(10m)
-  tab = open_world()
-  for (moment, showing) in [(the_choice, "Stegosaurus"), (the_end, "Find another pebble")] {
-    hurry_to(tab, moment)
-    expect_buttons_clear(tab, showing)
-    look_back(tab)
-    expect_buttons_clear(tab, "Back to now")
-    tab.click("Back to now")
-  }
-}
-
-// art/hand.tests finds that no hand goes below 67 of the wall's 100 units.
-test "on any screen, the round window stays below every place that a hand can be" {
-  set_time_limit(8m)
-  tab = open_world()
-  tab.set_gpu_drawing(false)
-  for (width, height) in screens + [(568, 320), (800, 790), (1550, 1000), (2560, 1080)] {
-    tab.resize(width, height)
-    wall = tab.bounding_box(css("#wall"))
-    expect tab.bounding_box(css("#window")).y > wall.y + wall.height * 0.68
   }
 }

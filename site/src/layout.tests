@@ -2,13 +2,20 @@
 import random
 import test_tabs { BoundingBox, BrowserTab, css, wait }
 import ./viewer {
-  Device, detail, hurry_to, is_within, open_on, press_at, the_choice, the_end, title,
+  Device, detail, hurry_to, look_back, open_on, press_at, the_choice, the_end, title,
 }
 
 with test_tabs
 
 // The wall and the round window come first.
 const parts = "#wall, #window, #strip, h2, #caption p, #countdown, #choices button, #tools button"
+
+fn is_within(inner: BoundingBox, outer: BoundingBox) -> Bool {
+  outer.x <= inner.x
+    and inner.x + inner.width <= outer.x + outer.width
+    and outer.y <= inner.y
+    and inner.y + inner.height <= outer.y + outer.height
+}
 
 fn expect_all_in_sight(tab: BrowserTab, width: Int, height: Int) {
   tab.resize(width, height)
@@ -110,55 +117,90 @@ fn some_screens(seed: Int) -> List<(Int, Int)> {
   })
 }
 
-fn expect_fit_on_any_screen(tab: BrowserTab, device: Device, seed: Int) {
-  // The layout changes where a screen is square, so that's where each kind has the least room.
-  for (width, height) in smallest + [(454, 454), (455, 454)] + some_screens(seed) {
-    expect_all_in_sight(tab, width, height)
-    least = if device == :mouse { 32.0 } else { 44.0 }
-    boxes = tab.bounding_boxes(css("#wall, #window, #strip, #tools .icon"))
-    [wall, round_window, miniature, ..] = boxes else panic("a part is missing")
-    expect boxes.size == 7 and boxes[3..].all(box => min(box.width, box.height) >= least)
-    expect wall.height >= 150 and round_window.height >= 80 and miniature.height >= 32
+// The layout changes where a screen is square, so that's where each kind has the least room.
+const squarest: List<(Int, Int)> = [(454, 454), (455, 454)]
 
-    // art/hand.tests finds that no hand goes below 67 of the wall's 100 units.
-    expect round_window.y > wall.y + wall.height * 0.68
+// On these, the round window rises far over the wall.
+const with_high_window: List<(Int, Int)> = [(800, 790), (1550, 1000), (2560, 1080)]
+
+const always_tried = smallest + squarest + with_high_window + viewer.common_screens + [(568, 320)]
+
+fn expect_room_for_each_part(tab: BrowserTab, device: Device) {
+  least = if device == :mouse { 32.0 } else { 44.0 }
+  boxes = tab.bounding_boxes(css("#wall, #window, #strip, #tools .icon"))
+  [wall, round_window, miniature, ..] = boxes else panic("a part is missing")
+  expect boxes.size == 7 and boxes[3..].all(box => min(box.width, box.height) >= least)
+  expect wall.height >= 150 and round_window.height >= 80 and miniature.height >= 32
+
+  // art/hand.tests finds that no hand goes below 67 of the wall's 100 units.
+  expect round_window.y > wall.y + wall.height * 0.68
+}
+
+fn expect_room_for_the_choice(tab: BrowserTab) {
+  boxes = tab.bounding_boxes(css("h2, #countdown, #choices button"))
+  expect boxes.size == 5 and tab.bounding_box(css("progress")).width > 50
+
+  // Each button has a name and a title.
+  words = tab.bounding_boxes(css("#choices strong, #choices small"))
+  for k, word in words { expect is_within(word, boxes[2 + k / 2]) }
+}
+
+fn expect_fit_on_any_screen(tab: BrowserTab, device: Device, seed: Int, button: Str) {
+  is_choosing = title(tab) == the_choice
+  for (width, height) in always_tried + some_screens(seed) {
+    expect_all_in_sight(tab, width, height)
+    expect tab.is_visible(button)
+    expect_room_for_each_part(tab, device)
+    if is_choosing { expect_room_for_the_choice(tab) }
   }
 }
 
-// The longest words come with the Parasaurolophus. `look` is given a new number at each moment.
-fn at_each_kind_of_moment(tab: BrowserTab, look: fn(Int)) {
-  look(0)
+fn come_back_to_now(tab: BrowserTab) {
+  tab.click("Back to now")
+  wait(1500ms)
+}
+
+// `look` is given a new number at each moment, and a button that's there then. The longest words
+// come with the Parasaurolophus.
+fn at_each_kind_of_moment(tab: BrowserTab, look: fn(Int, Str)) {
+  look(0, "Pause")
   for life, name in ["Brachiosaurus", "Amargasaurus", "Parasaurolophus", "Tyrannosaurus"] {
     hurry_to(tab, the_choice)
-    look(1 + life)
-    if life == 3 {
-      // The time left is now beside "Back to now".
+    look(1 + life, tab.texts(css("#choices strong"))[2])
+
+    // While the viewer looks back, the time left is beside "Back to now".
+    if life == 0 {
+      look_back(tab)
+      look(9, "Back to now")
+      come_back_to_now(tab)
+    } else if life == 3 {
       for scene in 12..16 {
         tab.type("Place along the mural", "{scene * 160 + 80}")
         wait(1s)
         expect title(tab).starts_with("Parasaurolophus: ")
-        look(scene)
+        look(scene, "Back to now")
       }
 
       tab.press("w")
-      look(5)
-      tab.click("Back to now")
-      wait(1500ms)
+      look(5, "Back to now")
+      come_back_to_now(tab)
     }
 
     tab.click(name)
-    if life == 2 { look(6) }
+    if life == 2 { look(6, "Pause") }
   }
 
   hurry_to(tab, "Down it goes, to join the stomach stones")
-  look(7)
+  look(7, "Pause")
   hurry_to(tab, the_end)
-  look(8)
+  look(8, "Find another pebble")
+  look_back(tab)
+  look(10, "Back to now")
 }
 
 test "on any screen within the limits, at any moment, each part is whole and covers no other" {
   set_time_limit(20m)
   device = each(Device.touch_screen, Device.mouse)
   tab = open_on(device, 390, 664)
-  at_each_kind_of_moment(tab, moment => expect_fit_on_any_screen(tab, device, moment))
+  at_each_kind_of_moment(tab, (seed, button) => expect_fit_on_any_screen(tab, device, seed, button))
 }

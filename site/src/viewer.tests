@@ -1,6 +1,6 @@
 // Helpers for the page's tests: what a viewer does, and the words that they read. The helpers that
 // read the picture are in looking.tests.
-import test_tabs { BoundingBox, BrowserTab, becomes_true, css, open_blank_tab, wait }
+import test_tabs { BrowserTab, becomes_true, css, open_blank_tab, wait }
 
 // Two of the caption's titles, and the label of a button.
 pub const the_choice = "Who will swallow it?"
@@ -25,6 +25,9 @@ pub fn open_world() -> BrowserTab {
 }
 
 pub type Device = mouse | touch_screen
+
+// A small phone and a usual one, a phone on its side, and a laptop.
+pub const common_screens: List<(Int, Int)> = [(320, 568), (390, 664), (667, 331), (1280, 720)]
 
 // Comes to the page from another address, so that there's one to go back to. Nothing is drawn.
 pub fn open_on(device: Device, width: Int, height: Int) -> BrowserTab {
@@ -141,11 +144,4 @@ pub fn let_go(tab: BrowserTab, device: Device) {
 pub fn press_at(tab: BrowserTab, device: Device, x: F64, y: F64) {
   put_down(tab, device, x, y)
   let_go(tab, device)
-}
-
-pub fn is_within(inner: BoundingBox, outer: BoundingBox) -> Bool {
-  outer.x <= inner.x
-    and inner.x + inner.width <= outer.x + outer.width
-    and outer.y <= inner.y
-    and inner.y + inner.height <= outer.y + outer.height
 }
