@@ -3,7 +3,7 @@ import test_tabs { BrowserTab, TestColor, becomes_true, css, open_tab, wait }
 import ./looking { brightness, colors_of, count, wall_color, wall_colors }
 import ./viewer {
   detail, hurry_to, let_go, let_pass, move_to, open_world, press_at, put_down, skip_to,
-  skip_to_choice, slide_to, spent, the_choice, the_end, title,
+  skip_to_choice, slide_to, spent, spent_in, the_choice, the_end, title,
 }
 
 with test_tabs
@@ -148,12 +148,6 @@ test "a pause stops the wear, and a shake quickens it" {
   calmly = spent_in(tab, 2s)
   tab.click("Shake the stones")
   expect spent_in(tab, 2s) > 2 * calmly > 0
-}
-
-fn spent_in(tab: BrowserTab, time: Duration) -> Int {
-  before = spent(tab)
-  let_pass(tab, time)
-  spent(tab) - before
 }
 
 test "sliding back shows a finished scene exactly as it was, and the stone as it was then" {

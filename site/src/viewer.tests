@@ -74,6 +74,13 @@ pub fn let_pass(tab: BrowserTab, time: Duration, drawn: Duration = 1s) {
   wait(drawn)
 }
 
+// How many specks fly as this time passes.
+pub fn spent_in(tab: BrowserTab, time: Duration) -> Int {
+  before = spent(tab)
+  wait(time)
+  spent(tab) - before
+}
+
 // Leaves the drawing turned off.
 fn hurry_until(tab: BrowserTab, has_arrived: fn() -> Bool) {
   tab.set_gpu_drawing(false)
