@@ -1,25 +1,8 @@
 import ../figures/outlines { Disc, discs }
-import ../figures/species { Species }
-import ../rules/strata { SceneId }
-import ../scenes/today
+import ../scenes/sketches { Pick, hosts_picked }
 import ../story/itinerary
 import ./sketch { Sketch }
-
-// The hosts of a mural in which the first, second or third of each three is chosen.
-pub fn hosts_of(pick: Int) -> List<Species> {
-  [Species.diplodocus][..] + [4, 8, 12, 16].map(k => itinerary.passersby(strata.band_of(k))[pick])
-}
-
-pub fn sketch_of(seed: Int, number: SceneId, hosts: [Species]) -> Sketch {
-  var scene = Sketch(seed, number)
-  if hosts.get(number / 4) is some(kind) {
-    itinerary.setting_of(seed, number, kind).compose(edit scene, kind.anatomy())
-  } else {
-    today.compose(edit scene, hosts)
-  }
-
-  scene
-}
+import ../rules/strata
 
 pub fn hand_in(scene: Sketch) -> List<Mark> {
   plan_for(scene.planned) else panic("there's no place for a hand")
@@ -41,8 +24,6 @@ test "a hand is in one piece, an eighth of the wall high, and has five digits th
   }
 }
 
-type Pick = Int where 0 <= it < 3
-
 test "every scene has a place for a hand, where it touches no animal and nothing covers it" (
   seed: Int,
   pick: Pick,
@@ -50,7 +31,7 @@ test "every scene has a place for a hand, where it touches no animal and nothing
   set_time_limit(10m)
   var overhang = List<Disc>()
   for number in 0..=strata.last_scene {
-    var scene = sketch_of(seed, number, hosts_of(pick))
+    var scene = sketches.in_mural(hosts_picked([pick; 4]), seed, number)
     (hand, painted) = (hand_in(scene), scene.fit(number))
     animals = discs(scene.planned.filter(plan => plan.is_animal).map(plan => plan.mark))
     near = (animals + overhang).filter(disc => (disc.at - hand[0].from).length() < disc.radius + 16)
@@ -71,11 +52,11 @@ test "every scene has a place for a hand, where it touches no animal and nothing
 }
 
 test "a hand is pale under the three dark skies, and dark under all the others" {
-  (seed, hosts) = (each(0, 1), hosts_of(0))
+  (seed, hosts) = (each(0, 1), hosts_picked([0; 4]))
   for number in 0..=strata.last_scene {
     is_night = hosts.get(number / 4) is some(kind)
       and itinerary.setting_of(seed, number, kind) is :snow | :night_lake | :comet
-    hand = hand_in(sketch_of(seed, number, hosts))
+    hand = hand_in(sketches.in_mural(hosts, seed, number))
     (edge, fill) = (hand[0].style.tone, hand[11].style.tone)
     expect if is_night { fill < 0.1 and edge >= 0.9 } else { fill >= 0.9 and edge < 0.1 }
   }

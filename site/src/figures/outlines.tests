@@ -12,13 +12,15 @@ pub fn unstyled(mark: Mark) -> Mark { Mark { ..mark, style: Style {} } }
 
 pub data Disc { at: Vec2, radius: F32 }
 
-// The area that marks cover, as a row of discs along each. A flat brush hangs below its curve.
-pub fn discs(marks: [Mark]) -> List<Disc> {
-  marks.flat_map(mark => List.filled_by(11, k => {
-    (at, radius) = (mark.point(F32(k) / 10), mark.radius(F32(k) / 10))
+// The area that a mark covers, as a row of discs. A flat brush hangs below its curve.
+pub fn discs_along(mark: Mark, steps: Int) -> List<Disc> {
+  List.filled_by(steps + 1, k => {
+    (at, radius) = (mark.point(F32(k) / F32(steps)), mark.radius(F32(k) / F32(steps)))
     Disc { at: if mark.style.brush == :flat { at + vec2(0, radius) } else { at }, radius }
-  }))
+  })
 }
+
+pub fn discs(marks: [Mark]) -> List<Disc> { marks.flat_map(mark => discs_along(mark, 10)) }
 
 // How far the disc reaches outside a shape, at most.
 pub fn Disc.overhang(self, shape: [Disc]) -> F32 {

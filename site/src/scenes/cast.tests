@@ -3,6 +3,7 @@ import ../figures/outlines { Disc, discs, unstyled }
 import ../rules/mark { Mark }
 import ../rules/strata { Band }
 import ../story/itinerary
+import ./sketches { fitted }
 
 const owners: List<Species> = Species.all.filter(kind => setting.own_scene(kind) is not none)
 
@@ -29,16 +30,11 @@ fn Placed.mouth(self) -> Vec2 { @place.point(@figure.mouth) }
 
 fn Placed.tail_tip(self) -> Vec2 { @trunk()[0].from }
 
-fn sketch_of(kind: Species, seed: Int) -> Sketch {
-  var scene = Sketch(seed, 5)
-  scene_of(kind).compose(edit scene, kind.anatomy())
-  scene
+fn own_sketch(kind: Species, seed: Int) -> Sketch {
+  sketches.of_setting(scene_of(kind), kind, seed, 5)
 }
 
-fn strokes(kind: Species, seed: Int = 1) -> List<Mark> {
-  var scene = sketch_of(kind, seed)
-  scene.fit(5)
-}
+fn strokes(kind: Species, seed: Int = 1) -> List<Mark> { fitted(own_sketch(kind, seed), 5) }
 
 // The stroke that paints a part of a figure.
 fn stroke_for(part: Mark, painted: [Mark]) -> Mark {
@@ -47,7 +43,7 @@ fn stroke_for(part: Mark, painted: [Mark]) -> Mark {
 
 test "the bodies, heads and legs of the others come after the host's, and before any scenery" {
   kind = each(owners)
-  scenery = sketch_of(kind, 1).planned.filter(plan => not plan.is_animal).map(plan => plan.mark)
+  scenery = own_sketch(kind, 1).planned.filter(plan => not plan.is_animal).map(plan => plan.mark)
   painted = strokes(kind)
   first_scenery = painted.find_where(mark => scenery.has(mark)) else panic("there's no scenery")
   early = painted[40..first_scenery].map(unstyled)
@@ -67,11 +63,7 @@ test "the others differ from the host in tone" {
 
 // A trunk is so long that its usual eleven discs would leave gaps.
 fn close_discs(mark: Mark) -> List<Disc> {
-  count = max(mark.length().to_int_clamped(), 10)
-  List.filled_by(count + 1, k => {
-    (at, radius) = (mark.point(F32(k) / F32(count)), mark.radius(F32(k) / F32(count)))
-    Disc { at: if mark.style.brush == :flat { at + vec2(0, radius) } else { at }, radius }
-  })
+  outlines.discs_along(mark, max(mark.length().to_int_clamped(), 10))
 }
 
 // How much of the parts' length has nearer paint over its middle.
@@ -99,9 +91,8 @@ test "nor does the tree at the end of the scene before hide any head" (seed: Int
   set_time_limit(5m)
   for band in Band.all {
     for kind in itinerary.passersby(band) {
-      var before = Sketch(seed, 4)
-      itinerary.life(seed, band, kind)[0].compose(edit before, kind.anatomy())
-      overhang = Placement { at: vec2(-sketch.width, 0) }.marks(before.fit(4))
+      before = sketches.of_setting(itinerary.life(seed, band, kind)[0], kind, seed, 4)
+      overhang = Placement { at: vec2(-sketch.width, 0) }.marks(fitted(before, 4))
         .filter(mark => max(mark.from.x, mark.to.x) > 0 and mark.style.brush is not :flat | :wash)
       heads = (others(kind) + [host(kind)]).flat_map(Placed.head)
       expect hidden_share(heads, overhang, -100) == 0
@@ -122,7 +113,7 @@ test "the head of each of the others can be made out" (seed: Int) {
 
 test "every animal is wholly within its scene" (seed: Int) {
   for kind in owners {
-    marks = sketch_of(kind, seed).planned.filter(plan => plan.is_animal).map(plan => plan.mark)
+    marks = own_sketch(kind, seed).planned.filter(plan => plan.is_animal).map(plan => plan.mark)
     for disc in discs(marks) {
       expect disc.radius < disc.at.x < sketch.width and 0 < disc.at.y < sketch.height
     }
@@ -163,7 +154,7 @@ fn fishes(seed: Int) -> List<Mark> {
   own = host(:spinosaurus).place
     .marks(outlines.portrait_of(:spinosaurus, Setting.fishing.pose()))
     .map(unstyled)
-  sketch_of(:spinosaurus, seed).planned
+  own_sketch(:spinosaurus, seed).planned
     .filter(plan => plan.is_animal and plan.coat == :accent and not own.has(unstyled(plan.mark)))
     .map(plan => plan.mark)
     .chunks(3)
@@ -186,7 +177,7 @@ test "the Iguanodon stands on its hind legs, with a bough in its hand and both t
   (feeder, painted) = (host(:iguanodon), strokes(:iguanodon))
   hand = feeder.place.point(feeder.figure.near_limbs[7].to)
   scenery =
-    sketch_of(:iguanodon, 1).planned.filter(plan => plan.coat == :leaf).map(plan => plan.mark)
+    own_sketch(:iguanodon, 1).planned.filter(plan => plan.coat == :leaf).map(plan => plan.mark)
   expect hand.y < 45
     and (Disc { at: hand, radius: 2 }).touches(discs(scenery.filter(mark => mark.length() > 40)))
   expect feeder.figure.thumbs.size == 2
@@ -207,7 +198,7 @@ test "the Parasaurolophus and its herd face each other across a gap, and each on
   (caller, herd) = (host(:parasaurolophus), others(:parasaurolophus))
   expect herd.size == 3
     and herd.all(one => one.place.facing < 0 and one.mouth().x > caller.mouth().x + 20)
-  calls = sketch_of(:parasaurolophus, 1).planned
+  calls = own_sketch(:parasaurolophus, 1).planned
     .filter(plan => plan.coat == :accent and not plan.is_animal and plan.mark.style.brush == :round)
     .map(plan => plan.mark)
   for one in herd + [caller] {

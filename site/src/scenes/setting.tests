@@ -1,35 +1,32 @@
 import ../figures/outlines { unstyled }
 import ../figures/species { Species }
 import ../rules/mark { Mark }
-import ../rules/strata { Layer, SceneId }
+import ../rules/strata { SceneId }
 import ../story/itinerary
+import ./sketches { fitted }
 
 // A host's own scene is made for it alone, and any other will take any animal.
-fn hosts_of(setting: Setting) -> List<Species> {
+fn possible_hosts(setting: Setting) -> List<Species> {
   owners = Species.all.filter(kind => own_scene(kind) == setting)
   if owners.is_empty() { Species.all } else { owners }
 }
 
 fn host_like(kind: Species, setting: Setting) -> Species {
-  if hosts_of(setting).has(kind) { kind } else { hosts_of(setting)[0] }
+  if possible_hosts(setting).has(kind) { kind } else { possible_hosts(setting)[0] }
 }
 
-// The layers that have more marks waiting for them than they have grains.
-fn overspent(setting: Setting, kind: Species, seed: Int, number: SceneId) -> List<Layer> {
-  var scene = Sketch(seed, number)
-  setting.compose(edit scene, kind.anatomy())
-  band = strata.band_of(number)
-  strata.layers(number).filter(layer => scene.marks_in(layer.pigment, band).size > layer.grains)
+fn is_paid_for(setting: Setting, kind: Species, seed: Int, number: SceneId) -> Bool {
+  sketches.of_setting(setting, kind, seed, number).is_affordable(number)
 }
 
 test "the pebble can pay for every scene, whichever animal is in it" {
   setting = each(Setting.all)
-  for kind in hosts_of(setting) { expect overspent(setting, kind, Int(kind), 0) == [] }
+  for kind in possible_hosts(setting) { expect is_paid_for(setting, kind, Int(kind), 0) }
 }
 
 test "the host's whole body, head and legs are among a scene's first thirty strokes" {
   setting = each(Setting.all)
-  for kind in hosts_of(setting) {
+  for kind in possible_hosts(setting) {
     first = first_strokes(setting, kind, 30).map(unstyled)
     host = Figure(kind.anatomy(), setting.pose())
     for mark in setting.place().marks(host.spine + host.head + host.near_limbs + host.far_limbs) {
@@ -52,14 +49,12 @@ pub fn telling_parts(kind: Species, host: Figure) -> List<Mark> {
 }
 
 fn first_strokes(setting: Setting, kind: Species, count: Size) -> List<Mark> {
-  var scene = Sketch(1, 0)
-  setting.compose(edit scene, kind.anatomy())
-  scene.fit(0)[..count]
+  fitted(sketches.of_setting(setting, kind, 1, 0), 0)[..count]
 }
 
 test "the part that tells a species is begun within thirty strokes, and whole within forty" {
   setting = each(Setting.all)
-  for kind in hosts_of(setting) {
+  for kind in possible_hosts(setting) {
     first = first_strokes(setting, kind, 40).map(unstyled)
     parts = setting.place().marks(telling_parts(kind, Figure(kind.anatomy(), setting.pose())))
     expect first[..30].has(unstyled(parts[0]))
@@ -69,7 +64,7 @@ test "the part that tells a species is begun within thirty strokes, and whole wi
 
 test "after forty strokes, the host lacks only the fine parts of its finished portrait" {
   setting = each(Setting.all)
-  for kind in hosts_of(setting) {
+  for kind in possible_hosts(setting) {
     finished = outlines.portrait_of(kind, setting.pose())
     expect outlines.first_lost(finished, first_strokes(setting, kind, 40), setting.place()) == none
   }
@@ -83,7 +78,7 @@ test "no seed plans more than any layer can pay for, wherever a scene is put" (
   seed: Int,
   number: AnimalScene,
 ) {
-  expect overspent(setting, host_like(kind, setting), seed, number) == []
+  expect is_paid_for(setting, host_like(kind, setting), seed, number)
 }
 
 test "every scene that a story can come to is paid for, whatever the seed" (seed: Int) {
@@ -95,7 +90,7 @@ test "every scene that a story can come to is paid for, whatever the seed" (seed
     }
 
     for kind in hosts {
-      expect overspent(itinerary.setting_of(seed, number, kind), kind, seed, number) == []
+      expect is_paid_for(itinerary.setting_of(seed, number, kind), kind, seed, number)
     }
   }
 }
@@ -103,8 +98,7 @@ test "every scene that a story can come to is paid for, whatever the seed" (seed
 test "every speck becomes a stroke on the wall, in any scene" (kind: Species, seed: Int) {
   set_time_limit(10m)
   for setting in Setting.all {
-    var scene = Sketch(seed, 0)
-    setting.compose(edit scene, host_like(kind, setting).anatomy())
-    expect outlines.off_the_wall(scene.fit(0)) == []
+    scene = sketches.of_setting(setting, host_like(kind, setting), seed, 0)
+    expect outlines.off_the_wall(fitted(scene, 0)) == []
   }
 }

@@ -1,19 +1,13 @@
 import ../figures/outlines { discs, unstyled }
 import ../rules/strata
-import ../story/itinerary
+import ./sketches { Pick, fitted, hosts_picked, of_today }
 
 test "the pebble's heart can pay for the last scene, whichever animals it remembers" {
-  var scene = Sketch(1, strata.last_scene)
-  compose(edit scene, List.filled(5, each(Species.all)))
-  for layer in strata.layers(strata.last_scene) {
-    expect scene.marks_in(layer.pigment, :heart).size <= layer.grains
-  }
+  expect of_today(List.filled(5, each(Species.all)), 1).is_affordable(strata.last_scene)
 }
 
 test "the whole child is among her scene's first thirty strokes" {
-  var scene = Sketch(1, strata.last_scene)
-  compose(edit scene, Species.all[..5])
-  first = scene.fit(strata.last_scene)[..30].map(unstyled)
+  first = fitted(of_today(Species.all[..5], 1), strata.last_scene)[..30].map(unstyled)
   for mark in place.marks(child.silhouette(stance)) { expect first.has(unstyled(mark)) }
 }
 
@@ -35,28 +29,19 @@ test "a cloud keeps every stroke, even above the wall" {
 }
 
 test "the Ankylosaurus's club isn't hidden by the cloud beside it" {
-  var scene = Sketch(1, strata.last_scene)
-  compose(edit scene, [:diplodocus, :brachiosaurus, :amargasaurus, :gallimimus, :ankylosaurus])
+  scene = of_today([:diplodocus, :brachiosaurus, :amargasaurus, :gallimimus, :ankylosaurus], 1)
   club = cloud_of(4).marks(Figure(Species.ankylosaurus.anatomy(), Pose {}).crests)
   banks = discs(scene.marks_in(:turquoise, :heart).filter(mark => mark.style.brush == :round))
   expect not discs(club).any(disc => disc.touches(banks))
 }
 
-type Pick = Int where 0 <= it < 3
-
 test "whoever was chosen, the scene is paid for, and each cloud stands clear against the sky" (
   picks: (Pick, Pick, Pick, Pick),
   seed: Int,
 ) {
-  var carriers: List<Species> = [:diplodocus], scene = Sketch(seed, strata.last_scene)
-  for k, pick in [picks.0, picks.1, picks.2, picks.3] {
-    carriers.push(itinerary.passersby(strata.Band.all[k + 1])[pick])
-  }
-
-  compose(edit scene, carriers)
-  for layer in strata.layers(strata.last_scene) {
-    expect scene.marks_in(layer.pigment, :heart).size <= layer.grains
-  }
+  carriers = hosts_picked([picks.0, picks.1, picks.2, picks.3])
+  scene = of_today(carriers, seed)
+  expect scene.is_affordable(strata.last_scene)
 
   solid = scene.planned.map(plan => plan.mark).filter(mark => mark.style.brush != :wash)
   for life, kind in carriers {
@@ -74,7 +59,6 @@ test "whoever was chosen, the scene is paid for, and each cloud stands clear aga
 }
 
 test "every speck of the last scene becomes a stroke on the wall" (kind: Species, seed: Int) {
-  var scene = Sketch(seed, strata.last_scene)
-  compose(edit scene, List.filled(5, kind))
-  expect outlines.off_the_wall(scene.fit(strata.last_scene)) == []
+  scene = of_today(List.filled(5, kind), seed)
+  expect outlines.off_the_wall(fitted(scene, strata.last_scene)) == []
 }

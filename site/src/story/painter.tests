@@ -2,6 +2,7 @@ import shading { vec2 }
 import ../art/sketch { Sketch }
 import ../figures/species { Species }
 import ../scenes/setting { Setting }
+import ../scenes/sketches
 
 test "specks come off only at a touch, and from the place that was touched" {
   var mural = Mural(1), plan = Sketch(1, 0)
@@ -24,8 +25,7 @@ test "a hand is taken for just as long as there are twelve grains to spare, and 
   set_time_limit(2m)
   (setting, kind, last_chance) =
     each((Setting.forest, Species.allosaurus, 718), (Setting.fern_plain, Species.diplodocus, 788))
-  var mural = Mural(1), plan = Sketch(1, 0)
-  setting.compose(edit plan, kind.anatomy())
+  var mural = Mural(1), plan = sketches.of_setting(setting, kind, 1, 0)
   (marks, print) = (plan.fit(0), hand.hand_in(plan))
   var painter = Painter(marks, courses: plan.courses(0), handprint: print)
   for specks in 0..=800 {

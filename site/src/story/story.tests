@@ -1,6 +1,7 @@
 import ../figures/outlines
 import ../figures/pose { Placement }
 import ../rules/mural { Stroke }
+import ../scenes/sketches { fitted, hosts_picked }
 import ./staging
 
 pub fn play_until(edit story: Story, act: Act) {
@@ -140,16 +141,15 @@ test "each scene is painted as its caption says, and its host walks into the pos
     expect outlines.discs(arriving.silhouette()).all(disc => disc.overhang(sitting) < 0.1)
 
     play_until(edit story, :drying)
-    var plan = Sketch(choice, scene)
     captioned = story.setting_of(scene) else panic("only the child has no setting")
-    captioned.compose(edit plan, story.hosts[scene / 4].anatomy())
-    expect story.mural.strokes_of(scene).map(stroke => stroke.mark) == plan.fit(scene)
+    plan = sketches.of_setting(captioned, story.hosts[scene / 4], choice, scene)
+    expect story.mural.strokes_of(scene).map(stroke => stroke.mark) == fitted(plan, scene)
   }
 }
 
 test "the child's clouds are the five hosts, and not the Tyrannosaurus that the Ankylosaurus met" {
   set_time_limit(2m)
-  var story = Story(1), plan = Sketch(1, strata.last_scene)
+  var story = Story(1)
   hosts: List<Species> = [:diplodocus, :allosaurus, :spinosaurus, :gallimimus, :ankylosaurus]
   for host in hosts[1..] {
     play_until(edit story, :parade)
@@ -157,8 +157,8 @@ test "the child's clouds are the five hosts, and not the Tyrannosaurus that the 
   }
 
   play_until(edit story, :ended)
-  today.compose(edit plan, hosts)
-  expect story.mural.strokes_of(20).map(stroke => stroke.mark) == plan.fit(strata.last_scene)
+  plan = sketches.of_today(hosts, 1)
+  expect story.mural.strokes_of(20).map(stroke => stroke.mark) == fitted(plan, strata.last_scene)
 }
 
 // Nothing else is as near as a hand.
@@ -191,7 +191,7 @@ test "in every scene, a press leaves one whole hand within five seconds, and onl
       story.step(1.0 / 60.0)
     }
 
-    var plan = hand.sketch_of(pick, scene, hand.hosts_of(pick))
+    var plan = sketches.in_mural(hosts_picked([pick; 4]), pick, scene)
     (print, strokes) = (hand_strokes(story, scene), story.mural.strokes_of(scene))
     expect print.map(stroke => stroke.mark) == hand.hand_in(plan)
     expect print.all(stroke => stroke.pigment == print[0].pigment)

@@ -1,11 +1,8 @@
 import ../../figures/outlines { Disc, discs }
-import ../../figures/species { Species }
-import ../setting { Setting }
+import ../sketches
 
 fn canyon(seed: Int) -> List<Mark> {
-  var scene = Sketch(seed, 5)
-  Setting.tail_spikes.compose(edit scene, Species.stegosaurus.anatomy())
-  scene.fit(5)
+  sketches.fitted(sketches.of_setting(:tail_spikes, :stegosaurus, seed, 5), 5)
 }
 
 fn is_of_arch(mark: Mark) -> Bool { -6.3 < mark.style.nearness < -5.7 }
