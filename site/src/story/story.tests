@@ -4,10 +4,23 @@ import ../rules/mural { Stroke }
 import ../scenes/sketches { fitted, hosts_picked }
 import ./staging
 
-pub fn play_until(edit story: Story, act: Act) {
-  for _ in 0..20_000 {
-    story.step(1.0 / 60.0)
+// Plays for one step. `choosing` has a host for each life. If it's empty, a choice runs out.
+fn play_on(edit story: Story, choosing: [Species] = []) {
+  if story.act == :parade and choosing.get(story.scene() / 4) is some(host) {
+    story.choose(host)
+    expect story.host_of(story.scene()) == :animal(host)
+  }
+
+  story.step(1.0 / 60.0)
+}
+
+fn play_until(edit story: Story, act: Act, choosing: [Species] = []) {
+  var steps_in_life = 0
+  while steps_in_life < 20_000 {
+    lives = story.hosts.size
+    play_on(edit story, choosing: choosing)
     if story.act == act { return }
+    steps_in_life = if story.hosts.size > lives { 0 } else { steps_in_life + 1 }
   }
 
   panic("the story never got to that act")
@@ -44,14 +57,9 @@ test "only an animal that's passing can be chosen, and only once" {
 
 test "whoever is chosen, every scene gets its own layers, and the child pockets the bare core" {
   set_time_limit(2m)
-  choice = each(0..3)
-  var story = Story(choice)
-  for _ in 0..4 {
-    play_until(edit story, :parade)
-    story.choose(story.passersby()[choice])
-  }
-
-  play_until(edit story, :ended)
+  pick = each(0..3)
+  var story = Story(pick)
+  play_until(edit story, :ended, choosing: hosts_picked([pick; 4]))
   expect story.mural.pebble.left() == 0 and story.host_of(story.scene()) == :child
   expect [0, 4, 8, 12, 16].map(scene => story.mural.strokes_of(scene)[0].pigment)
     == [:ochre, :malachite, :hematite, :azurite, :purpurite]
@@ -60,15 +68,10 @@ test "whoever is chosen, every scene gets its own layers, and the child pockets 
 
 test "in every scene, the first forty specks fly within four seconds, and fill in the host's shadow" {
   set_time_limit(5m)
-  choice = each(0..3)
-  var story = Story(choice)
+  pick = each(0..3)
+  var story = Story(pick)
   for scene in 0..=strata.last_scene {
-    if scene is 4 | 8 | 12 | 16 {
-      play_until(edit story, :parade)
-      story.choose(story.passersby()[choice])
-    }
-
-    play_until(edit story, :painting)
+    play_until(edit story, :painting, choosing: hosts_picked([pick; 4]))
     (start, shadow) = (story.time, staging.actors(story)[0].silhouette())
     play_until(edit story, :drying)
     first = story.mural.strokes_of(scene)[..40]
@@ -122,19 +125,14 @@ test "an animal that takes the pebble unasked gets the very strokes that it woul
 
 test "each scene is painted as its caption says, and its host walks into the pose without a jump" {
   set_time_limit(5m)
-  choice = each(0..3)
-  var story = Story(choice)
+  pick = each(0..3)
+  var story = Story(pick)
   for scene in 0..strata.last_scene {
-    if scene is 4 | 8 | 12 | 16 {
-      play_until(edit story, :parade)
-      story.choose(story.passersby()[choice])
-    }
-
-    play_until(edit story, :walk)
+    play_until(edit story, :walk, choosing: hosts_picked([pick; 4]))
     var arriving = staging.actors(story)[0]
     while story.act == :walk {
       arriving = staging.actors(story)[0]
-      story.step(1.0 / 60.0)
+      play_on(edit story)
     }
 
     sitting = outlines.discs(staging.actors(story)[0].silhouette())
@@ -142,7 +140,7 @@ test "each scene is painted as its caption says, and its host walks into the pos
 
     play_until(edit story, :drying)
     captioned = story.setting_of(scene) else panic("only the child has no setting")
-    plan = sketches.of_setting(captioned, story.hosts[scene / 4], choice, scene)
+    plan = sketches.of_setting(captioned, story.hosts[scene / 4], pick, scene)
     expect story.mural.strokes_of(scene).map(stroke => stroke.mark) == fitted(plan, scene)
   }
 }
@@ -151,12 +149,7 @@ test "the child's clouds are the five hosts, and not the Tyrannosaurus that the 
   set_time_limit(2m)
   var story = Story(1)
   hosts: List<Species> = [:diplodocus, :allosaurus, :spinosaurus, :gallimimus, :ankylosaurus]
-  for host in hosts[1..] {
-    play_until(edit story, :parade)
-    story.choose(host)
-  }
-
-  play_until(edit story, :ended)
+  play_until(edit story, :ended, choosing: hosts)
   plan = sketches.of_today(hosts, 1)
   expect story.mural.strokes_of(20).map(stroke => stroke.mark) == fitted(plan, strata.last_scene)
 }
@@ -166,32 +159,32 @@ pub fn hand_strokes(story: Story, scene: Int) -> List<Stroke> {
   story.mural.strokes_of(scene).filter(stroke => stroke.mark.style.nearness > 5.5)
 }
 
-// Plays on, choosing the same one of each three, until this many specks of a scene have flown.
-fn play_into(edit story: Story, scene: Int, specks: Int, pick: Int) {
+// Plays on until this many specks of a scene have flown.
+fn play_into(edit story: Story, scene: Int, specks: Int, choosing: [Species]) {
   while story.mural.strokes.size < scene * 800 + specks
       or story.scene() < scene
       or story.act is not :painting | :drying {
-    if story.act == :parade { story.choose(story.passersby()[pick]) }
-    story.step(1.0 / 60.0)
+    play_on(edit story, choosing: choosing)
   }
 }
 
 test "in every scene, a press leaves one whole hand within five seconds, and only retouching goes" {
   set_time_limit(10m)
   (pick, specks) = (each(0..3), each(0, 266, 592, 700))
+  hosts = hosts_picked([pick; 4])
   var story = Story(pick)
   for scene in 0..=strata.last_scene {
-    play_into(edit story, scene, specks, pick)
+    play_into(edit story, scene, specks, hosts)
     expect story.can_leave_hand() and hand_strokes(story, scene) == []
     pressed = story.time
     story.leave_hand()
     while story.act is :painting | :drying {
       expect not story.can_leave_hand()
       story.leave_hand()
-      story.step(1.0 / 60.0)
+      play_on(edit story)
     }
 
-    var plan = sketches.in_mural(hosts_picked([pick; 4]), pick, scene)
+    var plan = sketches.in_mural(hosts, pick, scene)
     (print, strokes) = (hand_strokes(story, scene), story.mural.strokes_of(scene))
     expect print.map(stroke => stroke.mark) == hand.hand_in(plan)
     expect print.all(stroke => stroke.pigment == print[0].pigment)
@@ -210,10 +203,10 @@ test "in every scene, a press leaves one whole hand within five seconds, and onl
 test "a hand can be left from a scene's first speck till near its last, and at no other time" {
   set_time_limit(10m)
   pick = each(0..3)
+  hosts = hosts_picked([pick; 4])
   var story = Story(pick), last_chance: F32 = 0, was_open = false
   while story.act != :ended {
-    if story.act == :parade { story.choose(story.passersby()[pick]) }
-    story.step(1.0 / 60.0)
+    play_on(edit story, choosing: hosts)
     specks = story.mural.strokes_of(story.scene()).size
     if story.can_leave_hand() {
       expect story.act == :painting and (was_open or specks == 0)
