@@ -3,7 +3,7 @@ import ./figures/host { Host }
 import ./figures/outlines { Disc, discs }
 import ./story/actor { Actor }
 
-type Move = wait(u8) | slide(u8) | touch(u8) | shake | show_all | leave_hand
+type Move = wait(u8) | slide_to(u8) | touch(u8) | shake | show_all | leave_hand
 
 test "whatever the viewer does, the stone never grows, and no age is shown that hasn't come" (
   moves: List<Move>,
@@ -17,7 +17,7 @@ test "whatever the viewer does, the stone never grows, and no age is shown that 
         world.return_to_now()
         world.advance(F32(time) / 6)
       }
-      :slide(place) => world.slide_to(F32(place) * 6 - 20)
+      :slide_to(place) => world.slide_to(F32(place) * 6 - 20)
       :touch(x) => world.touch(shading.vec2(world.gaze() + F32(x) - 128, 56))
       :shake => world.shake()
       :show_all => world.shows_all = true
@@ -108,8 +108,11 @@ test "as the host walks out of a scene, a nudge back shows the stone just a litt
 
 fn hand_size(world: World, scene: Int) -> Int { story.hand_strokes(world.story, scene).size }
 
+// The moves that can take a press, refuse it, or hold up its hand.
+type HandMove = wait(u8) | slide_back(u8) | pause | shake | show_all | leave_hand
+
 test "whatever the viewer does, a scene ends with a whole hand if a press was taken in it, or none" (
-  moves: List<Move>,
+  moves: List<HandMove>,
 ) {
   set_time_limit(10m)
   var world = World(1), taken = List<Int>()
@@ -120,8 +123,8 @@ test "whatever the viewer does, a scene ends with a whole hand if a press was ta
         world.return_to_now()
         world.advance(F32(time) / 20)
       }
-      :slide(place) => world.slide_by(-F32(place))
-      :touch(_) => world.is_paused = not world.is_paused
+      :slide_back(distance) => world.slide_by(-F32(distance))
+      :pause => world.is_paused = not world.is_paused
       :shake => world.shake()
       :show_all => world.shows_all = true
       :leave_hand => {
