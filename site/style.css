@@ -6,7 +6,7 @@
   --font-heading: var(--font-sans);
 }
 
-/* The canvas lies behind everything, and draws wherever #wall, #window and #strip are put. */
+/* The canvas lies behind everything, and draws wherever #wall, #window and #miniature are put. */
 html, body { margin: 0; height: 100%; overflow: hidden; background: #1d1714; }
 canvas { position: fixed; inset: 0; width: 100%; height: 100%; z-index: -1; }
 
@@ -22,7 +22,7 @@ main {
   display: grid;
   grid-template:
     "wall   wall    wall" minmax(0, 62vw)
-    "window strip   strip" 44px
+    "window miniature   miniature" 44px
     "window caption tools" minmax(84px, auto)
     / calc(var(--window) + var(--gutter)) minmax(0, 1fr) auto;
   align-content: center;
@@ -31,7 +31,7 @@ main {
 }
 
 #wall { grid-area: wall; }
-#strip { grid-area: strip; margin: 12px var(--gutter) 0 0; }
+#miniature { grid-area: miniature; margin: 12px var(--gutter) 0 0; }
 #window {
   grid-area: window;
   place-self: end;
@@ -42,9 +42,9 @@ main {
 }
 
 #wall { cursor: grab; touch-action: none; }
-#strip { cursor: ew-resize; touch-action: none; user-select: none; }
-#strip input { display: block; width: 100%; height: 100%; min-height: 0; margin: 0; opacity: 0; pointer-events: none; }
-#strip:has(:focus-visible) { outline: 2px solid #c9a25e; outline-offset: 2px; }
+#miniature { cursor: ew-resize; touch-action: none; user-select: none; }
+#miniature input { display: block; width: 100%; height: 100%; min-height: 0; margin: 0; opacity: 0; pointer-events: none; }
+#miniature:has(:focus-visible) { outline: 2px solid #c9a25e; outline-offset: 2px; }
 #wall.choosing { cursor: pointer; }
 #sorry { grid-area: wall; place-self: center; }
 
@@ -102,7 +102,7 @@ main:has(#sorry) h1 { color: inherit; }
     --window: 100px;
     grid-template:
       "wall   wall" minmax(0, 62vw)
-      "window strip" 44px
+      "window miniature" 44px
       "window caption" minmax(76px, auto)
       "tools  tools" 48px
       / calc(var(--window) + var(--gutter)) minmax(0, 1fr);
@@ -120,10 +120,10 @@ main:has(#sorry) h1 { color: inherit; }
   main {
     --wall: min(68vw, 45dvh, 100dvh - 296px);
     --window: clamp(80px, 100dvh - var(--wall) - 250px, 62vw);
-    grid-template: "wall" var(--wall) "strip" 44px "window" 1fr "caption" 104px "tools" 56px / minmax(0, 1fr);
+    grid-template: "wall" var(--wall) "miniature" 44px "window" 1fr "caption" 104px "tools" 56px / minmax(0, 1fr);
   }
 
-  #strip { margin: 12px 12px 0; }
+  #miniature { margin: 12px 12px 0; }
   #window { place-self: center; margin: 0; }
   #caption { padding: 0 12px; text-align: center; }
   #caption h2 { font-size: 19px; }
@@ -140,5 +140,5 @@ main:has(#sorry) h1 { color: inherit; }
 }
 
 @media (forced-colors: active) and (prefers-color-scheme: light) {
-  :focus-visible, #strip:has(:focus-visible) { outline-color: Canvas; }
+  :focus-visible, #miniature:has(:focus-visible) { outline-color: Canvas; }
 }

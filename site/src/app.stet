@@ -73,8 +73,8 @@ view Page() {
     } else {
       <controls.Wall/>
       <controls.RoundWindow/>
-      <controls.Timeline/>
-      <controls.Legend/>
+      <controls.Miniature/>
+      <controls.Caption/>
       <controls.Tools/>
     }
     <tooltips.Tooltips/>

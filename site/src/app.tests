@@ -184,7 +184,7 @@ test "sliding back shows a finished scene exactly as it was, and the stone as it
 }
 
 fn miniature(tab: BrowserTab, scene: F64) -> List<TestColor> {
-  box = tab.bounding_box(css("#strip"))
+  box = tab.bounding_box(css("#miniature"))
   looking.colors_in(tab, box.x + box.width * scene / 21, box.y, box.width / 21, box.height)
 }
 
@@ -212,7 +212,7 @@ test "the miniature has 21 even cells on screens of many widths and densities" {
 
 // Where each dark line starts, measured in cells. The dark edges of the marker aren't lines.
 fn lines_in_miniature(tab: BrowserTab) -> List<F64> {
-  box = tab.bounding_box(css("#strip"))
+  box = tab.bounding_box(css("#miniature"))
 
   // A dense screen has two pixels to each of the page's.
   places = List.filled_by((box.width * 2).to_int_clamped() - 4, k => F64(k) / 2 + 1.25)

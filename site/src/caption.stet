@@ -12,7 +12,7 @@ pub fn Caption.new(world: World) -> Caption {
   (story, scene) = (world.story, subject(world))
   title: Text = if not world.is_looking_back() {
     happening(story)
-  } else if world.shows_all {
+  } else if world.shows_whole_mural {
     "Touch a scene to visit it"
   } else if story.mural.strokes_of(scene).is_empty() {
     "Bare plaster, still to be paid for"

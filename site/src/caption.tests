@@ -22,9 +22,9 @@ test "the date moves on only as the seasons begin, with or without the whole mur
     present = date_shown(world)
     if present != before { changes.push(Caption(world).title) }
 
-    world.shows_all = true
+    world.shows_whole_mural = true
     expect date_shown(world) == present
-    world.shows_all = false
+    world.shows_whole_mural = false
   }
 
   expect changes == List.filled(5, "Autumn comes to the river")

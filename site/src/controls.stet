@@ -4,7 +4,7 @@ import icons { Icon }
 import shading { vec2 }
 import extra/gestures
 import ./art/sketch
-import ./caption { Caption }
+import ./caption
 import ./figures/species { Species }
 import ./scenes/setting
 import ./session { Order }
@@ -77,7 +77,7 @@ pub view Wall() {
 
 // This lies over the miniature that the canvas draws. Its invisible slider is for keys and screen
 // readers alone, since a slider keeps room for its thumb, and so wouldn't line up with the picture.
-pub view Timeline() {
+pub view Miniature() {
   var held = Set<Int>()
   live place = session.world.goal().to_int_clamped()
 
@@ -89,7 +89,7 @@ pub view Timeline() {
   }
 
   <div
-    id="strip"
+    id="miniature"
     data-tip="Slide back to see the stone at any age"
     on.pointerdown={
       if event.button == main_button { @held.add(event.id) }
@@ -122,13 +122,13 @@ pub view RoundWindow() {
   ></button>
 }
 
-pub view Legend() {
-  live caption = Caption(session.world)
+pub view Caption() {
+  live words = caption.Caption(session.world)
 
   <div id="caption">
-    <h2 aria-live="polite">{@caption.title}</h2>
+    <h2 aria-live="polite">{@words.title}</h2>
     if session.choices.is_empty() {
-      <p>{@caption.detail}</p>
+      <p>{@words.detail}</p>
     } else {
       <Countdown/>
       <div id="choices">
@@ -199,8 +199,8 @@ pub view Tools() {
       label="See the whole mural"
       keys="W"
       icon={icons.rows_3}
-      order={:show_all}
-      is_on={session.world.shows_all}
+      order={:show_whole_mural}
+      is_on={session.world.shows_whole_mural}
     />
     <button
       class="ghost icon"

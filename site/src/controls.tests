@@ -176,7 +176,7 @@ test "on a phone, a touch on the miniature's second scene goes to that scene" {
   tab = open_world()
   hurry_to(tab, the_choice)
   tab.resize(390, 664)
-  box = tab.bounding_box(css("#strip"))
+  box = tab.bounding_box(css("#miniature"))
   press_at(tab, :mouse, box.x + box.width * 1.2 / 21, box.y + box.height / 2)
   wait(1s)
   expect title(tab) == "Diplodocus: The nesting ground"
@@ -188,16 +188,16 @@ test "on any screen, the marker goes to within a pixel of a press on the miniatu
   hurry_to(tab, the_end)
   for (width, height) in common_screens {
     tab.resize(width, height)
-    box = tab.bounding_box(css("#strip"))
+    box = tab.bounding_box(css("#miniature"))
     for scenes in [0.1, 0.5, 1.2, 1.5, 6.0, 10.5, 18.8, 19.5, 20.7] {
-      tab.point_at(css("#strip"), box.width * scenes / 21, 10.0)
+      tab.point_at(css("#miniature"), box.width * scenes / 21, 10.0)
       tab.pointer_down()
       expect (F64(place(tab)) - scenes * 160).abs() <= 3360 / box.width
 
       // A drag may stray off the miniature. Once it's let go, the pointer moves nothing.
-      tab.point_at(css("#strip"), box.width * 3 / 21, -30.0)
+      tab.point_at(css("#miniature"), box.width * 3 / 21, -30.0)
       tab.pointer_up()
-      tab.point_at(css("#strip"), box.width / 2, 10.0)
+      tab.point_at(css("#miniature"), box.width / 2, 10.0)
       expect (F64(place(tab)) - 480).abs() <= 3360 / box.width
     }
   }

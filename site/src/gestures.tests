@@ -180,7 +180,7 @@ fn outcome(tab: BrowserTab, device: Device, gesture: Gesture) -> (Int, Int) {
       let_go(tab, device)
     }
     :hover_and_right_click => {
-      tab.point_at(css("#strip"), 20.0, 10.0)
+      tab.point_at(css("#miniature"), 20.0, 10.0)
       tab.point_at(css("#wall"), 300.0, 30.0)
       tab.right_click(css("#wall"))
     }

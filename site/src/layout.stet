@@ -11,7 +11,7 @@ pub fn Area.has(self, pixel: Vec2) -> Bool {
   ((pixel - @center()) / @size).max_abs_component() <= 0.5
 }
 
-pub data Layout { screen: Vec2, wall: Area, window: Area, strip: Area }
+pub data Layout { screen: Vec2, wall: Area, window: Area, miniature: Area }
 
 // A camera that puts the origin at a place on the screen, with this many pixels to a unit.
 pub fn Layout.camera(self, origin: Vec2, scale: F32) -> Camera2d {

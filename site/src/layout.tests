@@ -8,7 +8,8 @@ import ./viewer {
 with test_tabs
 
 // The wall and the round window come first.
-const parts = "#wall, #window, #strip, h2, #caption p, #countdown, #choices button, #tools button"
+const parts =
+  "#wall, #window, #miniature, h2, #caption p, #countdown, #choices button, #tools button"
 
 fn is_within(inner: BoundingBox, outer: BoundingBox) -> Bool {
   outer.x <= inner.x
@@ -127,7 +128,7 @@ const always_tried = smallest + squarest + with_high_window + viewer.common_scre
 
 fn expect_room_for_each_part(tab: BrowserTab, device: Device) {
   least = if device == :mouse { 32.0 } else { 44.0 }
-  boxes = tab.bounding_boxes(css("#wall, #window, #strip, #tools .icon"))
+  boxes = tab.bounding_boxes(css("#wall, #window, #miniature, #tools .icon"))
   [wall, round_window, miniature, ..] = boxes else panic("a part is missing")
   expect boxes.size == 7 and boxes[3..].all(box => min(box.width, box.height) >= least)
   expect wall.height >= 150 and round_window.height >= 80 and miniature.height >= 32

@@ -5,9 +5,9 @@ import widgets/shortcuts { Command }
 import ./art/sketch
 import ./figures/species { Species }
 import ./layout { Area, Layout }
-import ./overview
 import ./story/itinerary
 import ./viewpoint
+import ./whole_mural
 import ./world { World }
 
 fn first_world() -> World { World(Random.below(1_000_000)) }
@@ -24,7 +24,7 @@ pub type Order =
   | earlier
   | later
   | now
-  | show_all
+  | show_whole_mural
 
 pub live seed = @world.story.seed
 pub live choices = @world.choices()
@@ -33,7 +33,7 @@ pub const commands: List<Command<Order>> = [
   Command { id: :pause, label: "Pause", keys: "p" },
   Command { id: :hurry, label: "Hurry", keys: "h" },
   Command { id: :shake, label: "Shake the stones", keys: "s" },
-  Command { id: :show_all, label: "See the whole mural", keys: "w" },
+  Command { id: :show_whole_mural, label: "See the whole mural", keys: "w" },
   Command { id: :leave_hand, label: "Leave a handprint", keys: "m" },
   Command { id: :earlier, label: "Look at the scene before", keys: "left" },
   Command { id: :later, label: "Look at the scene after", keys: "right" },
@@ -47,7 +47,7 @@ pub fn obey(order: Order) {
   match order {
     :pause => @world.is_paused = not @world.is_paused
     :hurry => @world.is_hurried = not @world.is_hurried
-    :show_all => @world.shows_all = not @world.shows_all
+    :show_whole_mural => @world.shows_whole_mural = not @world.shows_whole_mural
     :shake => @world.shake()
     :leave_hand => @world.leave_hand()
     :begin_again => @world = World(itinerary.next_pebble(@seed))
@@ -71,9 +71,10 @@ pub fn drag(pixels: F64) {
 
 pub fn tap(pixel: Vec2) {
   layout = measure() else return
-  if not @world.shows_all {
+  if not @world.shows_whole_mural {
     @world.touch(layout.on_wall(pixel, @world.gaze()))
-  } else if overview.place_at(overview.rows(layout, @world.story.scene()), pixel) is some(place) {
+  } else if whole_mural.place_at(whole_mural.rows(layout, @world.story.scene()), pixel)
+      is some(place) {
     @world.slide_to((F32(viewpoint.scene_at(place)) + 0.5) * sketch.width)
   }
 }
@@ -85,7 +86,7 @@ pub fn measure() -> Layout? {
     screen: (try area_of("canvas")).size,
     wall: try area_of("#wall"),
     window: try area_of("#window"),
-    strip: try area_of("#strip"),
+    miniature: try area_of("#miniature"),
   }
 }
 

@@ -21,7 +21,7 @@ pub type World {
   pub readonly eye: Viewpoint = Viewpoint(),
   pub is_paused: Bool = false,
   pub is_hurried: Bool = false,
-  pub shows_all: Bool = false,
+  pub shows_whole_mural: Bool = false,
   shaken: F32 = 0,
   settling: F32 = 0,
   unspent: F32 = step_seconds / 2,
@@ -56,7 +56,7 @@ pub fn World.shake(edit self) { @shaken = 2.5 }
 
 // ## Looking back
 
-pub fn World.is_looking_back(self) -> Bool { @eye.goal is not none or @shows_all }
+pub fn World.is_looking_back(self) -> Bool { @eye.goal is not none or @shows_whole_mural }
 
 // Coming back to now puts new things under the pointer. What can't be undone waits for this, so
 // that the second half of a double click doesn't do it.
@@ -67,7 +67,7 @@ pub fn World.goal(self) -> F32 { @eye.goal else staging.focus(@story) }
 
 pub fn World.slide_to(edit self, place: F32) {
   @eye.slide_to(place, staging.focus(@story))
-  @shows_all = false
+  @shows_whole_mural = false
 }
 
 pub fn World.slide_by(edit self, distance: F32) { @slide_to(@goal() + distance) }

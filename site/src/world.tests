@@ -3,7 +3,7 @@ import ./figures/host { Host }
 import ./figures/outlines { Disc, discs }
 import ./story/actor { Actor }
 
-type Move = wait(u8) | slide_to(u8) | touch(u8) | shake | show_all | leave_hand
+type Move = wait(u8) | slide_to(u8) | touch(u8) | shake | show_whole_mural | leave_hand
 
 test "whatever the viewer does, the stone never grows, and no age is shown that hasn't come" (
   moves: List<Move>,
@@ -20,7 +20,7 @@ test "whatever the viewer does, the stone never grows, and no age is shown that 
       :slide_to(place) => world.slide_to(F32(place) * 6 - 20)
       :touch(x) => world.touch(shading.vec2(world.gaze() + F32(x) - 128, 56))
       :shake => world.shake()
-      :show_all => world.shows_all = true
+      :show_whole_mural => world.shows_whole_mural = true
       :leave_hand => world.leave_hand()
     }
 
@@ -33,7 +33,7 @@ test "whatever the viewer does, the stone never grows, and no age is shown that 
 test "the whole mural shows the stone as it is now, even while its host walks between scenes" {
   var world = World(1)
   while world.story.scene() == 0 { world.advance(0.5) }
-  world.shows_all = true
+  world.shows_whole_mural = true
   expect world.worn() == 800
 }
 
@@ -46,7 +46,7 @@ fn at_first_choice() -> World {
 test "for half a second after coming back to now, a touch chooses nobody, and then it does" {
   set_time_limit(2m)
   var world = at_first_choice()
-  if each(false, true) { world.shows_all = true } else { world.slide_to(80) }
+  if each(false, true) { world.shows_whole_mural = true } else { world.slide_to(80) }
   world.advance(1)
   world.return_to_now()
   shadow = staging.actors(world.story)[1].hold(1)
@@ -109,7 +109,7 @@ test "as the host walks out of a scene, a nudge back shows the stone just a litt
 fn hand_size(world: World, scene: Int) -> Int { story.hand_strokes(world.story, scene).size }
 
 // The moves that can take a press, refuse it, or hold up its hand.
-type HandMove = wait(u8) | slide_back(u8) | pause | shake | show_all | leave_hand
+type HandMove = wait(u8) | slide_back(u8) | pause | shake | show_whole_mural | leave_hand
 
 test "whatever the viewer does, a scene ends with a whole hand if a press was taken in it, or none" (
   moves: List<HandMove>,
@@ -126,7 +126,7 @@ test "whatever the viewer does, a scene ends with a whole hand if a press was ta
       :slide_back(distance) => world.slide_by(-F32(distance))
       :pause => world.is_paused = not world.is_paused
       :shake => world.shake()
-      :show_all => world.shows_all = true
+      :show_whole_mural => world.shows_whole_mural = true
       :leave_hand => {
         if world.can_leave_hand() { taken.push(world.story.scene()) }
         world.leave_hand()

@@ -4,7 +4,7 @@ import assert from "node:assert/strict";
 import { withPage } from "./chromium.mjs";
 
 await withPage(800, 528, async tab => {
-  const place = () => tab.run(() => Number(document.querySelector("#strip input").value));
+  const place = () => tab.run(() => Number(document.querySelector("#miniature input").value));
   const mouse = (type, x, y, isDown) =>
     tab.send("Input.dispatchMouseEvent", {
       type,

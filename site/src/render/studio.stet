@@ -3,16 +3,16 @@ import browser
 import graphics as g
 import shading { Vec2, srgb, transparent, vec2 }
 import ../layout { Area, Layout }
-import ../overview
 import ../story/staging
 import ../story/story { Story }
+import ../whole_mural
 import ../world { World }
 import ./agate { Agate, Sighting }
 import ./grain
+import ./miniature { Miniature }
 import ./paint { Paint }
 import ./plaster { Daylight }
 import ./shadows { Shadows }
-import ./strip { Strip }
 import ./window
 
 const room = srgb(0x1d1714)
@@ -20,7 +20,13 @@ const room = srgb(0x1d1714)
 // The pebble is shown far larger than life on the wall, or it would be lost under a foot.
 const pebble_scale: F32 = 1.5e-7
 
-pub type Studio { noises: g.Texture, agate: Agate, paint: Paint, shadows: Shadows, strip: Strip }
+pub type Studio {
+  noises: g.Texture,
+  agate: Agate,
+  paint: Paint,
+  shadows: Shadows,
+  miniature: Miniature,
+}
 
 pub fn Studio.new(world: World) -> Studio {
   noises = grain.tile()
@@ -29,14 +35,14 @@ pub fn Studio.new(world: World) -> Studio {
     agate: Agate(world.story.mural.pebble, noises),
     paint: Paint(noises),
     shadows: Shadows(world.story),
-    strip: Strip(),
+    miniature: Miniature(),
   }
 }
 
 pub fn Studio.draw(edit self, canvas: HTMLCanvasElement, world: World, layout: Layout) {
   @paint.follow(world.story.mural)
   @shadows.follow(world.story)
-  @strip.follow(@paint, world.story.time)
+  @miniature.follow(@paint, world.story.time)
 
   var frame = g.Frame.new(canvas)
   pixels = vec2(F32(frame.width), F32(frame.height))
@@ -53,8 +59,8 @@ pub fn Studio.draw(edit self, canvas: HTMLCanvasElement, world: World, layout: L
   )
 
   frame.render_to_screen(room, (edit pass) => {
-    if world.shows_all {
-      @draw_overview(edit pass, world.story, layout, pixels)
+    if world.shows_whole_mural {
+      @draw_whole_mural(edit pass, world.story, layout, pixels)
     } else {
       clip(edit pass, layout.wall, layout, pixels)
       pass.camera = camera
@@ -63,7 +69,7 @@ pub fn Studio.draw(edit self, canvas: HTMLCanvasElement, world: World, layout: L
 
     clip(edit pass, layout.whole(), layout, pixels)
     pass.camera = layout.camera(Vec2.zero(), 1)
-    @strip.draw(edit pass, layout.strip, world.eye.place, pixels.x / layout.screen.x)
+    @miniature.draw(edit pass, layout.miniature, world.eye.place, pixels.x / layout.screen.x)
     @draw_window(edit pass, world, layout)
   })
 }
@@ -112,8 +118,14 @@ fn sighting_on_wall(story: Story) -> Sighting? {
   }
 }
 
-fn Studio.draw_overview(self, edit pass: g.RenderPass, story: Story, layout: Layout, pixels: Vec2) {
-  for row in overview.rows(layout, story.scene()) {
+fn Studio.draw_whole_mural(
+  self,
+  edit pass: g.RenderPass,
+  story: Story,
+  layout: Layout,
+  pixels: Vec2,
+) {
+  for row in whole_mural.rows(layout, story.scene()) {
     clip(edit pass, row.area, layout, pixels)
     camera = layout.camera(row.area.top_left - vec2(row.left * row.scale, 0), row.scale)
     pass.camera = camera

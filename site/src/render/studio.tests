@@ -59,7 +59,7 @@ fn cell_of(row: Area, index: Int, count: Int) -> Area {
 }
 
 pub fn in_miniature(tab: BrowserTab, scene: Int) -> Area {
-  cell_of(area_of(tab, "#strip"), scene, 21)
+  cell_of(area_of(tab, "#miniature"), scene, 21)
 }
 
 // Where a scene is in the whole mural, when the story has got as far as `latest`.
@@ -68,10 +68,10 @@ pub fn in_whole_mural(tab: BrowserTab, scene: Int, latest: Int) -> Area {
     screen: area_of(tab, "canvas").size,
     wall: area_of(tab, "#wall"),
     window: area_of(tab, "#window"),
-    strip: area_of(tab, "#strip"),
+    miniature: area_of(tab, "#miniature"),
   }
 
-  (rows, life) = (overview.rows(layout, latest), min(scene / 4, 4))
+  (rows, life) = (whole_mural.rows(layout, latest), min(scene / 4, 4))
   count = if life == rows.size - 1 { latest + 1 - life * 4 } else { 4 }
   cell_of(rows[life].area, scene - life * 4, count)
 }

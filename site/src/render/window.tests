@@ -9,8 +9,8 @@ test "from the first picture to the last, the stone never grows, with or without
   var size = size_shown(world)
   while world.story.act != :ended {
     world.advance(0.25)
-    for shows_all in [false, true, false] {
-      world.shows_all = shows_all
+    for shows_whole_mural in [false, true, false] {
+      world.shows_whole_mural = shows_whole_mural
       expect size_shown(world) <= size
       size = size_shown(world)
     }
@@ -20,7 +20,7 @@ test "from the first picture to the last, the stone never grows, with or without
 test "a look back shows the stone at the size that it had at that age" (
   seconds: u8,
   place: u8,
-  shows_all: Bool,
+  shows_whole_mural: Bool,
 ) {
   set_time_limit(5m)
   var world = World(1)
@@ -31,7 +31,7 @@ test "a look back shows the stone at the size that it had at that age" (
   }
 
   world.slide_to(world.goal() * F32(place) / 256)
-  world.shows_all = shows_all
+  world.shows_whole_mural = shows_whole_mural
   world.advance(1)
   for (worn, size) in history {
     if worn <= world.worn() { expect size_shown(world) <= size }
@@ -72,6 +72,6 @@ test "any stone fits in the window, shaken or not, and in either view" (
     expect reach(world) < 0.95
   }
 
-  world.shows_all = true
+  world.shows_whole_mural = true
   expect reach(world) < 0.95
 }

@@ -12,40 +12,34 @@ const unpainted = srgb(0x382e27)
 const marker = srgb(0xfff4dc)
 
 // `second` is the story's time when the miniature was last drawn.
-pub type Strip { miniature: g.Texture, second: F32 = 0 }
+pub type Miniature { picture: g.Texture, second: F32 = 0 }
 
-pub fn Strip.new() -> Strip {
+pub fn Miniature.new() -> Miniature {
   sampler = g.Sampler { repeats: false }
-  Strip {
-    miniature: g.create_texture_by_drawing(
-      3072,
-      rows,
-      transparent,
-      (edit _) => {},
-      sampler: sampler,
-    ),
+  Miniature {
+    picture: g.create_texture_by_drawing(3072, rows, transparent, (edit _) => {}, sampler: sampler),
   }
 }
 
 // It takes every stroke there is, so it's drawn only once a second.
-pub fn Strip.follow(edit self, paint: Paint, time: F32) {
+pub fn Miniature.follow(edit self, paint: Paint, time: F32) {
   if time.floor() == @second { return }
   @second = time.floor()
-  @miniature.redraw(transparent, (edit pass) => {
+  @picture.redraw(transparent, (edit pass) => {
     pass.camera = Camera2d { top_left: Vec2.zero(), size: vec2(wall_length, sketch.height) }
     paint.draw(edit pass, time, sketch.height / rows)
   })
 }
 
 // The pass's camera has to be in the page's pixels, and the canvas has `density` to each of those.
-pub fn Strip.draw(self, edit pass: g.RenderPass, area: Area, place: F32, density: F32) {
+pub fn Miniature.draw(self, edit pass: g.RenderPass, area: Area, place: F32, density: F32) {
   (left, cell) = (area.top_left.x * density, area.size.x * density * sketch.width / wall_length)
   pass.draw_quads(
     gpu.Buffer.of([area]),
     :alpha,
     box => Quad.rectangle(box.center(), box.size, 0),
     (pixel, box) => {
-      painted = pixel.sample(@miniature, pixel.uv)
+      painted = pixel.sample(@picture, pixel.uv)
       bare = unpainted * (if is_on_line(pixel.x, left, cell) { 0.4 } else { 1 })
       color = painted.rgb() + bare.mix(plaster.lime, painted.a) * (1 - painted.a)
       gap = (pixel.uv.x - place / wall_length).abs() * box.size.x
