@@ -22,7 +22,7 @@ test "a run keeps the leading foot on the ground, and a leap takes every foot of
   expect clearance(leaping.near_limbs + leaping.far_limbs) > 8
 }
 
-test "an animal that rears stands on its hind feet, with its hands and head raised" {
+test "an animal that rears stands on its hind feet, with its forefeet and head raised" {
   body = each(Species.all).anatomy()
   (standing, reared) = (Figure(body, Pose {}), Figure(body, Pose { rear: 1 }))
   expect 0 <= clearance(reared.near_limbs) < 0.5

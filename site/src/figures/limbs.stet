@@ -22,8 +22,8 @@ pub fn hind(limb: Limb, top: Vec2, pose: Pose, stride: F32) -> List<Mark> {
 pub fn fore(limb: Limb, top: Vec2, pose: Pose, stride: F32) -> List<Mark> {
   step = stepping(limb, top, pose, stride)
   raised = pose.rear * (-1.5 - cos(stride) * 0.25)
-  hand = top + vec2(0, -limb.top.y * 0.85).rotate(direction(raised))
-  foot = Foot { at: step.at.mix(hand, saturate(pose.rear * 4)), tilt: step.tilt + raised }
+  reaching = top + vec2(0, -limb.top.y * 0.85).rotate(direction(raised))
+  foot = Foot { at: step.at.mix(reaching, saturate(pose.rear * 4)), tilt: step.tilt + raised }
   marks(limb, top, foot, stride, -1)
 }
 
@@ -50,11 +50,12 @@ fn marks(limb: Limb, top: Vec2, foot: Foot, stride: F32, bend: F32) -> List<Mark
   }
 }
 
-// The spike on a hand, which is the last of these marks. It shows only as the hand is raised.
+// The spike on a forefoot, which is the last of these marks. It shows only as that's raised.
 pub fn thumb(limb: Limb, drawn: [Mark], pose: Pose) -> List<Mark> {
   if not limb.has_thumb_spike or pose.rear <= 0 { return [] }
-  hand = drawn[drawn.size - 1]
-  (root, span) = (hand.point(0.6), hand.heading(1).rotate(direction(-1.3)) * (pose.rear * 9))
+  forefoot = drawn[drawn.size - 1]
+  (root, span) =
+    (forefoot.point(0.6), forefoot.heading(1).rotate(direction(-1.3)) * (pose.rear * 9))
   [line(root, root + span, 1.7, 0.2, Style {})]
 }
 

@@ -9,7 +9,7 @@ import shading {
 }
 import ../rules/pebble { Pebble, corner_count }
 import ../rules/strata { Pigment }
-import ./grain
+import ./noise
 
 const grains_per_texel = 10
 const core_color = srgb(0xe0522a)
@@ -104,8 +104,8 @@ fn Agate.color(
   turn = corners_round(place)
   rim = between(outline, turn)
   outward = place.length() / rim.radius
-  waver = grain.at(pixel, @noises, place / 5e6).cloudy * (1 - outward) * 3e6
-  pits = grain.at(pixel, @noises, place / 9e5).cloudy * roughness
+  waver = noise.at(pixel, @noises, place / 5e6).cloudy * (1 - outward) * 3e6
+  pits = noise.at(pixel, @noises, place / 9e5).cloudy * roughness
 
   // The layer that's being worn wraps over the edge as a rind, so that it can be seen from afar.
   distance = (place.length() + waver) * (1 + min(roughness * 10, 0.2))

@@ -7,7 +7,7 @@ import ../rules/mark { Mark, Style }
 import ../rules/mural { Mural, Stroke }
 import ../rules/strata { Pigment }
 import ./bristles { Spot }
-import ./grain
+import ./noise
 
 const flight_seconds: F32 = 1.1
 const brushing_seconds: F32 = 0.3
@@ -89,8 +89,8 @@ fn Daub.color(self, noises: g.Texture, spot: Spot, time: F32, pixel_size: F32) -
   }
 
   streaks =
-    grain.scaled(noises, vec2(run * 0.06, (spot.across + spot.radius) * 0.7), pixel_size * 0.7)
-  tooth = grain.scaled(noises, spot.at * 1.1, pixel_size * 1.1)
+    noise.scaled(noises, vec2(run * 0.06, (spot.across + spot.radius) * 0.7), pixel_size * 0.7)
+  tooth = noise.scaled(noises, spot.at * 1.1, pixel_size * 1.1)
 
   roughness = min(spot.radius * 0.25, 0.55)
 

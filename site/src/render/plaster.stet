@@ -8,7 +8,7 @@ import ../scenery/riverside { far_bank, near_bank }
 import ../story/season { Season }
 import ../story/staging
 import ../story/story { Story }
-import ./grain
+import ./noise
 
 pub const lime = srgb(0xf3e9d6)
 
@@ -40,11 +40,11 @@ pub fn Daylight.new(story: Story) -> Daylight {
 
 pub fn color(pixel: g.Fragment, noises: g.Texture, shadows: g.Texture, day: Daylight) -> Rgb {
   at = pixel.position_2d() - day.corner
-  trowel = grain.at(pixel, noises, pixel.position_2d() * 0.06).cloudy
-  sand = grain.at(pixel, noises, pixel.position_2d() * 1.1).cloudy
+  trowel = noise.at(pixel, noises, pixel.position_2d() * 0.06).cloudy
+  sand = noise.at(pixel, noises, pixel.position_2d() * 1.1).cloudy
   darkness = max(pixel.sample(shadows, pixel.uv).r, landforms(at) * day.river)
-  ripples = grain.at(pixel, noises, vec2(at.x * 0.1 - day.time * 0.5, at.y * 1.3)).smooth
-    + grain.at(pixel, noises, vec2(at.x * 0.22 - day.time * 0.3, at.y * 1.7 + day.time * 0.4)).other
+  ripples = noise.at(pixel, noises, vec2(at.x * 0.1 - day.time * 0.5, at.y * 1.3)).smooth
+    + noise.at(pixel, noises, vec2(at.x * 0.22 - day.time * 0.3, at.y * 1.7 + day.time * 0.4)).other
   outdoors = day.glow(at) + white * (glitter(at, ripples) * (1 - day.winter) * (1 - darkness))
   sunbeam = rgb(1, 0.8, 0.45)
     * (exp(-(pixel.position_2d() - day.pebble).length_squared() / 36) * day.river * (1 - darkness))

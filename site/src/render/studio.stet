@@ -8,8 +8,8 @@ import ../story/story { Story }
 import ../whole_mural
 import ../world { World }
 import ./agate { Agate, Sighting }
-import ./grain
 import ./miniature { Miniature }
+import ./noise
 import ./paint { Paint }
 import ./plaster { Daylight }
 import ./shadows { Shadows }
@@ -29,7 +29,7 @@ pub type Studio {
 }
 
 pub fn Studio.new(world: World) -> Studio {
-  noises = grain.tile()
+  noises = noise.tile()
   Studio {
     noises,
     agate: Agate(world.story.mural.pebble, noises),

@@ -9,7 +9,7 @@ import ../story/season { Season }
 import ../story/story { Story }
 import ../world { World }
 import ./agate { Agate, Sighting }
-import ./grain
+import ./noise
 
 const hollow = srgb(0x1c0b0c)
 const muscle = srgb(0x70302c)
@@ -93,7 +93,7 @@ fn draw_stones(
   // The glass frosts over in winter, and goes dark for a moment when the pebble changes hands.
   (winter, dark) = (Season.winter.strength(story), smoothstep(1, 0, time - story.moved))
   glaze(edit pass, pixel => {
-    crystals = grain.at(pixel, noises, pixel.position_2d() * 9).cloudy
+    crystals = noise.at(pixel, noises, pixel.position_2d() * 9).cloudy
     ice = smoothstep(0.5, 1, pixel.position_2d().length() + crystals * 0.7) * winter
     black.mix(frost, winter).with_alpha(max(dark, ice))
   })
@@ -138,8 +138,8 @@ fn knitting(at: Vec2) -> Rgb {
 // Shallow water, with a net of sunlight moving in it.
 fn river(pixel: g.Fragment, noises: g.Texture, time: F32) -> Rgb {
   at = pixel.position_2d()
-  ripples = grain.at(pixel, noises, at * vec2(2.5, 5) - vec2(time * 0.7, 0)).smooth
-    + grain.at(pixel, noises, at * vec2(3, 6) + vec2(0, time * 0.4)).other
+  ripples = noise.at(pixel, noises, at * vec2(2.5, 5) - vec2(time * 0.7, 0)).smooth
+    + noise.at(pixel, noises, at * vec2(3, 6) + vec2(0, time * 0.4)).other
   deep_water.mix(
     shallows,
     smoothstep(0.8, -1.2, at.y) * (0.7 + smoothstep(0.12, 0, ripples.abs()) * 0.7),
@@ -149,7 +149,7 @@ fn river(pixel: g.Fragment, noises: g.Texture, time: F32) -> Rgb {
 // The folds of the gizzard's wall, which twist as it squeezes.
 fn lining(pixel: g.Fragment, noises: g.Texture, churn: F32) -> Rgb {
   at = pixel.position_2d()
-  wrinkles = grain.at(pixel, noises, at.rotate(direction(churn * -0.5)) * 3).cloudy
+  wrinkles = noise.at(pixel, noises, at.rotate(direction(churn * -0.5)) * 3).cloudy
   around = at.y.atan2(at.x + 1e-6) - churn * 0.5 + at.length() * sin(churn * 2.6) * 0.25
   folds = sin(around * 11 + wrinkles * 4).abs()
   hollow.mix(muscle, smoothstep(0.1, 1.1, at.length()) * (0.3 + folds * 0.7))
@@ -158,8 +158,8 @@ fn lining(pixel: g.Fragment, noises: g.Texture, churn: F32) -> Rgb {
 fn plain_stone(pixel: g.Fragment, noises: g.Texture, stone: Stone) -> Rgba {
   offset = (pixel.position_2d() - stone.at) / stone.radius
   place = offset.rotate(direction(-stone.angle)) * vec2(0.94, 1.08)
-  lumps = grain.at(pixel, noises, place * 0.9 + stone.radius * 900).smooth
-  speckle = grain.at(pixel, noises, place * 4 + stone.radius * 500).cloudy
+  lumps = noise.at(pixel, noises, place * 0.9 + stone.radius * 900).smooth
+  speckle = noise.at(pixel, noises, place * 4 + stone.radius * 500).cloudy
   outward = place.length() + lumps * 0.22
   color = dark_stone.mix(pale_stone, fract(stone.radius * 370)) * (0.8 + speckle * 0.6)
   agate.lit(color, offset * 0.85, 0.35).with_alpha(smoothstep(1, 1 - 0.012 / stone.radius, outward))

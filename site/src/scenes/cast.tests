@@ -173,13 +173,15 @@ test "the Spinosaurus has a fish in its jaws, which mostly shows, and more are u
   expect all.size == 7 and discs(all[1..]).all(disc => disc.at.y - disc.radius > 72)
 }
 
-test "the Iguanodon stands on its hind legs, with a bough in its hand and both thumbs in the open" {
+test "the Iguanodon stands on its hind legs, with a bough in its forefoot and both thumbs in the open" {
   (feeder, painted) = (host(:iguanodon), strokes(:iguanodon))
-  hand = feeder.place.point(feeder.figure.near_limbs[7].to)
+  forefoot = feeder.place.point(feeder.figure.near_limbs[7].to)
   scenery =
     own_sketch(:iguanodon, 1).planned.filter(plan => plan.coat == :leaf).map(plan => plan.mark)
-  expect hand.y < 45
-    and (Disc { at: hand, radius: 2 }).touches(discs(scenery.filter(mark => mark.length() > 40)))
+  expect forefoot.y < 45
+    and (Disc { at: forefoot, radius: 2 }).touches(
+      discs(scenery.filter(mark => mark.length() > 40))
+    )
   expect feeder.figure.thumbs.size == 2
   expect hidden_share(feeder.place.marks(feeder.figure.thumbs), painted, 0.085) == 0
 }

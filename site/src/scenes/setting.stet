@@ -112,7 +112,7 @@ pub fn Setting.compose(self, edit scene: Sketch, body: Anatomy) {
 
   mouth = sitting.place.point(host.mouth)
   (hips, tail_tip) = (sitting.place.point(body.hips.xy()), sitting.place.point(host.spine[0].from))
-  hand = sitting.place.point(host.near_limbs[host.near_limbs.size - 1].to)
+  forefoot = sitting.place.point(host.near_limbs[host.near_limbs.size - 1].to)
 
   // An animal that's wading casts no patch of shade.
   if self != :fishing { land.footing(edit scene, sitting.place.at, 36 * @scale) }
@@ -138,7 +138,7 @@ pub fn Setting.compose(self, edit scene: Sketch, body: Anatomy) {
     :tail_spikes => green.tail_spikes(edit scene, hips, tail_tip)
     :guarding => red.guarding(edit scene)
     :fishing => red.fishing(edit scene, mouth)
-    :two_legs => red.two_legs(edit scene, hand)
+    :two_legs => red.two_legs(edit scene, forefoot)
     :horn_wall => blue.horn_wall(edit scene)
     :call => blue.call(edit scene, mouth, cast.of(self).map(cast.Player.mouth))
     :race => blue.race(edit scene)

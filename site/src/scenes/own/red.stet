@@ -156,8 +156,8 @@ fn creek(edit scene: Sketch) {
 }
 
 // A ginkgo on rolling downs, in the fall.
-pub fn two_legs(edit scene: Sketch, hand: Vec2) {
-  ginkgo(edit scene, hand)
+pub fn two_legs(edit scene: Sketch, forefoot: Vec2) {
+  ginkgo(edit scene, forefoot)
   for row in 0..3 {
     level = 58 + F32(row) * 11
     downs = List.filled_by(
@@ -195,7 +195,7 @@ pub fn two_legs(edit scene: Sketch, hand: Vec2) {
   sky.cloud(edit scene, vec2(30, 38), 10)
 }
 
-fn ginkgo(edit scene: Sketch, hand: Vec2) {
+fn ginkgo(edit scene: Sketch, forefoot: Vec2) {
   bark = Style { tone: 0.7, shade: -0.12, nearness: -1.5 }
   trunk = shapes.curve(vec2(138, 85), vec2(131, 50), vec2(135, 4), vec3(4.4, 2.6, 1.2), bark)
   scene.add(:leaf, Mark { ..trunk, joins_previous: true })
@@ -216,11 +216,11 @@ fn ginkgo(edit scene: Sketch, hand: Vec2) {
     }
   }
 
-  // The bough would spring back up, but for the hands that are hooked over it.
+  // The bough would spring back up, but for the forefeet that are hooked over it.
   bough = shapes.curve(
     trunk.point(0.5),
-    vec2(hand.x + 8, -1),
-    hand + vec2(-5, 15),
+    vec2(forefoot.x + 8, -1),
+    forefoot + vec2(-5, 15),
     vec3(1.9, 1.1, 0.6),
     bark,
   )
@@ -236,7 +236,7 @@ fn ginkgo(edit scene: Sketch, hand: Vec2) {
   }
 
   for k in 0..7 {
-    falling = vec2(hand.x + 18 + scene.within(8), hand.y + 8 + F32(k) * 6)
+    falling = vec2(forefoot.x + 18 + scene.within(8), forefoot.y + 8 + F32(k) * 6)
     leaf(edit scene, falling, direction(scene.within(3)) * 2.4)
   }
 }

@@ -29,16 +29,16 @@ fn repeating(uv: Vec2, bumps: F32, offset: F32) -> F32 {
 }
 
 // Each of these runs from -0.5 to 0.5.
-pub data Grain { smooth: F32, other: F32, cloudy: F32 }
+pub data Noise { smooth: F32, other: F32, cloudy: F32 }
 
 // The noise at a place, with bumps about one unit apart.
-pub inline fn at(pixel: g.Fragment, noises: g.Texture, place: Vec2) -> Grain {
+pub inline fn at(pixel: g.Fragment, noises: g.Texture, place: Vec2) -> Noise {
   texel = pixel.sample(noises, place / period)
-  Grain { smooth: texel.r - 0.5, other: texel.g - 0.5, cloudy: texel.b - 0.5 }
+  Noise { smooth: texel.r - 0.5, other: texel.g - 0.5, cloudy: texel.b - 0.5 }
 }
 
 // The same for use inside a branch, where the GPU has to be told how much of it one pixel covers.
-pub inline fn scaled(noises: g.Texture, place: Vec2, pixel_size: F32) -> Grain {
+pub inline fn scaled(noises: g.Texture, place: Vec2, pixel_size: F32) -> Noise {
   texel = noises.sample(place / period, mip_level: max((pixel_size * 1024 / period).log2(), 0))
-  Grain { smooth: texel.r - 0.5, other: texel.g - 0.5, cloudy: texel.b - 0.5 }
+  Noise { smooth: texel.r - 0.5, other: texel.g - 0.5, cloudy: texel.b - 0.5 }
 }
