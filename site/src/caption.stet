@@ -30,13 +30,12 @@ fn subject(world: World) -> SceneId {
 }
 
 fn happening(story: Story) -> Text {
-  is_today = story.scene() == strata.last_scene
   match story.act {
     :seasons => "{season.now(story).title} comes to the river"
     :parade => "Who will swallow it?"
     :approach if story.scene() == 0 => "A jagged pebble lies by a river"
     :approach | :stoop => "{host_name(story, story.scene())} comes down to the water"
-    :rise if is_today => "She picks it up"
+    :rise if story.is_today() => "She picks it up"
     :rise => "Down it goes, to join the stomach stones"
     :walk | :painting | :drying => scene_title(story, story.scene())
     :parting if story.setting_of(story.scene() - 1) == :cough => "Out it comes"

@@ -96,12 +96,12 @@ fn going_home(story: Story) -> Actor {
 
 pub data Glimpse { at: Vec2, angle: F32 = 0, opacity: F32 = 1 }
 
-// The pebble shows through an animal's shadow, but not through its portrait.
+// The pebble shows through an animal's shadow, but not through its portrait. The child holds it up
+// in front of hers.
 pub fn pebble(story: Story) -> Glimpse? {
-  is_held_up = story.scene() == strata.last_scene
   match story.act {
     :seasons | :parade | :approach | :stoop => Glimpse { at: corner_of(story.scene()) + riverbank }
-    :painting | :drying if is_held_up => Glimpse { at: sitter(story, story.scene()).hold(0) }
+    :painting | :drying if story.is_today() => Glimpse { at: sitter(story, story.scene()).hold(0) }
     :rise => carried(story, smoothstep(0.1, 1, story.progress()))
     :walk | :painting | :pocketing => carried(story, 1)
     :drying | :ended => none

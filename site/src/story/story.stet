@@ -84,6 +84,9 @@ pub fn Story.new(seed: Int) -> Story {
 
 pub fn Story.scene(self) -> SceneId { min(@mural.open_scene, strata.last_scene) }
 
+// Whether the story has come to the last scene, which is the child's.
+pub fn Story.is_today(self) -> Bool { @scene() == strata.last_scene }
+
 pub fn Story.is_new_life(self) -> Bool { @scene() % strata.scenes_per_life == 0 }
 
 pub fn Story.host_of(self, scene: SceneId) -> Host {
@@ -98,8 +101,7 @@ pub fn Story.setting_of(self, scene: SceneId) -> Setting? {
 
 // The child has no gizzard, but she rattles the pebble in her mittens with her other finds.
 pub fn Story.surroundings(self) -> Surroundings {
-  is_with_child = @scene() == strata.last_scene and @act.surroundings == :gizzard
-  if is_with_child { :mittens } else { @act.surroundings }
+  if @is_today() and @act.surroundings == :gizzard { :mittens } else { @act.surroundings }
 }
 
 pub fn Story.passersby(self) -> List<Species> { itinerary.passersby(strata.band_of(@scene())) }
@@ -160,16 +162,15 @@ fn Story.move_on(edit self) {
 }
 
 fn Story.next_act(self) -> Act {
-  is_today = @scene() == strata.last_scene
   match @act {
-    :seasons => if is_today { :approach } else { :parade }
+    :seasons => if @is_today() { :approach } else { :parade }
     :parade => :approach
     :approach => :stoop
     :stoop => :rise
     :rise => :walk
     :walk => :painting
     :painting => :drying
-    :drying if is_today => :pocketing
+    :drying if @is_today() => :pocketing
     :drying => if (@scene() + 1) % strata.scenes_per_life == 0 { :parting } else { :walk }
     :parting => :seasons
     :pocketing | :ended => :ended
