@@ -5,7 +5,6 @@ import ../figures/anatomy { Anatomy }
 import ../figures/figure { Figure }
 import ../figures/portrait { Sitting }
 import ../figures/pose { Placement, Pose }
-import ../figures/skeleton
 import ../figures/species { Species }
 import ../scenery/land
 import ../scenery/plants { Plant }
@@ -18,37 +17,39 @@ import ./own/green
 import ./own/red
 import ./own/violet
 import ./partings
+import ./sitter { Likeness, Sitter }
 
 // `tree` stands at the scene's right edge.
-pub table Setting | title: Str              | tree: Plant    | x: F32 | scale: F32 | tone: F32 {
-  fern_plain      | "The fern plain"        | :tree_fern     | 84     | 1          | 0.76
-  nesting_ground  | "The nesting ground"    | :monkey_puzzle | 78     | 1          | 0.76
-  flood           | "A crossing in flood"   | :tree_fern     | 84     | 1          | 0.76
-  forest          | "Under the tall trees"  | :monkey_puzzle | 84     | 1          | 0.78
-  rains           | "Out with the young"    | :tree_fern     | 78     | 1          | 0.76
-  first_flowers   | "The first flowers"     | :broadleaf     | 84     | 1          | 0.72
-  falls           | "A drink at the falls"  | :tree_fern     | 70     | 0.9        | 0.8
-  dunes           | "The long dry march"    | :monkey_puzzle | 108    | 0.72       | 0.8
-  rivals          | "A rival"               | :tree_fern     | 48     | 0.72       | 0.72
-  volcano         | "The mountain wakes"    | :monkey_puzzle | 102    | 0.85       | 0.8
-  shore           | "The inland sea"        | :tree_fern     | 90     | 0.95       | 0.74
-  snow            | "A winter in the north" | :monkey_puzzle | 96     | 0.85       | 0.72
-  night_lake      | "The lake by moonlight" | :broadleaf     | 72     | 0.9        | 0.24
-  comet           | "A new star"            | :monkey_puzzle | 68     | 0.85       | 0.26
-  bones           | "Under the silt"        | :tree_fern     | 80     | 1          | 0.9
-  cough           | "A cough by the river"  | :tree_fern     | 80     | 1          | 0.76
-  hunt            | "The hunt"              | :tree_fern     | 57     | 0.8        | 0.86
-  highest_leaves  | "The highest leaves"    | :tree_fern     | 66     | 0.94       | 0.86
-  tail_spikes     | "A tail full of spikes" | :monkey_puzzle | 108    | 0.85       | 0.86
-  guarding        | "Guarding the calf"     | :monkey_puzzle | 63     | 0.8        | 0.86
-  fishing         | "Fishing"               | :tree_fern     | 74     | 1          | 0.82
-  two_legs        | "Up on two legs"        | :tree_fern     | 68     | 1          | 0.8
-  horn_wall       | "A wall of horns"       | :monkey_puzzle | 114    | 0.76       | 0.8
-  call            | "The call"              | :monkey_puzzle | 56     | 0.84       | 0.8
-  race            | "The race"              | :monkey_puzzle | 96     | 0.95       | 0.8
-  ambush          | "The ambush"            | :monkey_puzzle | 59     | 0.86       | 0.86
-  locked_horns    | "Locked horns"          | :monkey_puzzle | 54     | 0.8        | 0.82
-  club            | "The club"              | :monkey_puzzle | 105    | 0.9        | 0.82
+pub table Setting | title: Str | tree: Plant | x: F32 | scale: F32 | tone: F32
+    | likeness: Likeness {
+  fern_plain     | "The fern plain"        | :tree_fern     | 84  | 1    | 0.76 | :portrait
+  nesting_ground | "The nesting ground"    | :monkey_puzzle | 78  | 1    | 0.76 | :portrait
+  flood          | "A crossing in flood"   | :tree_fern     | 84  | 1    | 0.76 | :portrait
+  forest         | "Under the tall trees"  | :monkey_puzzle | 84  | 1    | 0.78 | :portrait
+  rains          | "Out with the young"    | :tree_fern     | 78  | 1    | 0.76 | :portrait
+  first_flowers  | "The first flowers"     | :broadleaf     | 84  | 1    | 0.72 | :portrait
+  falls          | "A drink at the falls"  | :tree_fern     | 70  | 0.9  | 0.8  | :portrait
+  dunes          | "The long dry march"    | :monkey_puzzle | 108 | 0.72 | 0.8  | :portrait
+  rivals         | "A rival"               | :tree_fern     | 48  | 0.72 | 0.72 | :portrait
+  volcano        | "The mountain wakes"    | :monkey_puzzle | 102 | 0.85 | 0.8  | :portrait
+  shore          | "The inland sea"        | :tree_fern     | 90  | 0.95 | 0.74 | :portrait
+  snow           | "A winter in the north" | :monkey_puzzle | 96  | 0.85 | 0.72 | :portrait
+  night_lake     | "The lake by moonlight" | :broadleaf     | 72  | 0.9  | 0.24 | :portrait
+  comet          | "A new star"            | :monkey_puzzle | 68  | 0.85 | 0.26 | :portrait
+  bones          | "Under the silt"        | :tree_fern     | 80  | 1    | 0.9  | :skeleton
+  cough          | "A cough by the river"  | :tree_fern     | 80  | 1    | 0.76 | :portrait
+  hunt           | "The hunt"              | :tree_fern     | 57  | 0.8  | 0.86 | :portrait
+  highest_leaves | "The highest leaves"    | :tree_fern     | 66  | 0.94 | 0.86 | :portrait
+  tail_spikes    | "A tail full of spikes" | :monkey_puzzle | 108 | 0.85 | 0.86 | :portrait
+  guarding       | "Guarding the calf"     | :monkey_puzzle | 63  | 0.8  | 0.86 | :portrait
+  fishing        | "Fishing"               | :tree_fern     | 74  | 1    | 0.82 | :wading
+  two_legs       | "Up on two legs"        | :tree_fern     | 68  | 1    | 0.8  | :portrait
+  horn_wall      | "A wall of horns"       | :monkey_puzzle | 114 | 0.76 | 0.8  | :portrait
+  call           | "The call"              | :monkey_puzzle | 56  | 0.84 | 0.8  | :portrait
+  race           | "The race"              | :monkey_puzzle | 96  | 0.95 | 0.8  | :portrait
+  ambush         | "The ambush"            | :monkey_puzzle | 59  | 0.86 | 0.86 | :portrait
+  locked_horns   | "Locked horns"          | :monkey_puzzle | 54  | 0.8  | 0.82 | :portrait
+  club           | "The club"              | :monkey_puzzle | 105 | 0.9  | 0.82 | :portrait
 }
 
 // The scene that belongs to one species alone.
@@ -97,55 +98,48 @@ pub fn Setting.pose(self) -> Pose {
 
 pub fn Setting.place(self) -> Placement { Placement { at: vec2(@x, sketch.ground), scale: @scale } }
 
+// The order matters, since the marks of a coat are painted in the order that they're planned.
 pub fn Setting.compose(self, edit scene: Sketch, body: Anatomy) {
   // Any dinosaur that isn't in the cast has the host's own body.
   claim never uses Species.anatomy except [cast.Player.figure]
 
-  (host, sitting) = (Figure(body, @pose()), Sitting { place: @place(), tone: @tone })
-  if self == :bones {
-    skeleton.paint(edit scene, host, sitting)
-  } else {
-    portrait.paint(edit scene, host, sitting)
-  }
-
+  host = Sitter { body, figure: Figure(body, @pose()), place: @place() }
+  @likeness.paint(edit scene, host.figure, Sitting { place: host.place, tone: @tone })
   for player in cast.of(self) { player.paint(edit scene, @tone - 0.32) }
+  if @likeness.has_shade { land.footing(edit scene, host.place.at, 36 * @scale) }
+  @paint_landscape(edit scene, host)
+  land.gatepost(edit scene, @tree)
+}
 
-  mouth = sitting.place.point(host.mouth)
-  (hips, tail_tip) = (sitting.place.point(body.hips.xy()), sitting.place.point(host.spine[0].from))
-  forefoot = sitting.place.point(host.near_limbs[host.near_limbs.size - 1].to)
-
-  // An animal that's wading casts no patch of shade.
-  if self != :fishing { land.footing(edit scene, sitting.place.at, 36 * @scale) }
+fn Setting.paint_landscape(self, edit scene: Sketch, host: Sitter) {
   match self {
-    :fern_plain => lowlands.fern_plain(edit scene, body)
-    :nesting_ground => lowlands.nesting_ground(edit scene, body)
-    :flood => lowlands.flood(edit scene, body)
-    :forest => lowlands.forest(edit scene, body)
-    :rains => lowlands.rains(edit scene, body)
-    :first_flowers => lowlands.first_flowers(edit scene, body)
+    :fern_plain => lowlands.fern_plain(edit scene, host.body)
+    :nesting_ground => lowlands.nesting_ground(edit scene, host.body)
+    :flood => lowlands.flood(edit scene, host.body)
+    :forest => lowlands.forest(edit scene, host.body)
+    :rains => lowlands.rains(edit scene, host.body)
+    :first_flowers => lowlands.first_flowers(edit scene, host.body)
     :falls => far_places.falls(edit scene)
-    :dunes => far_places.dunes(edit scene, body)
-    :rivals => far_places.rivals(edit scene, body)
-    :volcano => far_places.volcano(edit scene, body)
+    :dunes => far_places.dunes(edit scene, host.body)
+    :rivals => far_places.rivals(edit scene, host.body)
+    :volcano => far_places.volcano(edit scene, host.body)
     :shore => far_places.shore(edit scene)
-    :snow => far_places.snow(edit scene, body)
+    :snow => far_places.snow(edit scene, host.body)
     :night_lake => nights.lake(edit scene)
-    :comet => nights.comet(edit scene, body)
+    :comet => nights.comet(edit scene, host.body)
     :bones => partings.burial(edit scene)
-    :cough => partings.cough(edit scene, mouth)
+    :cough => partings.cough(edit scene, host.mouth())
     :hunt => green.hunt(edit scene)
-    :highest_leaves => green.highest_leaves(edit scene, mouth)
-    :tail_spikes => green.tail_spikes(edit scene, hips, tail_tip)
+    :highest_leaves => green.highest_leaves(edit scene, host.mouth())
+    :tail_spikes => green.tail_spikes(edit scene, host.hips(), host.tail_tip())
     :guarding => red.guarding(edit scene)
-    :fishing => red.fishing(edit scene, mouth)
-    :two_legs => red.two_legs(edit scene, forefoot)
+    :fishing => red.fishing(edit scene, host.mouth())
+    :two_legs => red.two_legs(edit scene, host.forefoot())
     :horn_wall => blue.horn_wall(edit scene)
-    :call => blue.call(edit scene, mouth, cast.of(self).map(cast.Player.mouth))
+    :call => blue.call(edit scene, host.mouth(), cast.of(self).map(cast.Player.mouth))
     :race => blue.race(edit scene)
     :ambush => violet.ambush(edit scene)
     :locked_horns => violet.locked_horns(edit scene)
-    :club => violet.club(edit scene, hips, tail_tip)
+    :club => violet.club(edit scene, host.hips(), host.tail_tip())
   }
-
-  land.gatepost(edit scene, @tree)
 }
