@@ -26,6 +26,12 @@ pub fn Pose.mix(self, other: Pose, t: F32) -> Pose { self + (other - self) * t }
 // `facing` is 1 for right and -1 for left. A shadow passes through 0 as it turns round.
 pub data Placement { at: Vec2, scale: F32 = 1, facing: F32 = 1, angle: F32 = 0 }
 
+pub fn facing_right(x: F32, y: F32, scale: F32) -> Placement { Placement { at: vec2(x, y), scale } }
+
+pub fn facing_left(x: F32, y: F32, scale: F32) -> Placement {
+  Placement { at: vec2(x, y), scale, facing: -1 }
+}
+
 pub fn Placement.point(self, local: Vec2) -> Vec2 {
   @at + local.rotate(direction(@angle)) * vec2(@facing, 1) * @scale
 }

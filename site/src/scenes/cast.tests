@@ -1,4 +1,5 @@
 // Tests of each host's own scene: who is in it, what can be seen of them, and what they're doing.
+import shading { vec2 }
 import ../figures/outlines { Disc, discs, unstyled }
 import ../rules/mark { Mark }
 import ../rules/strata { Band }
@@ -17,7 +18,7 @@ fn host(kind: Species) -> Placed {
 }
 
 fn others(kind: Species) -> List<Placed> {
-  of(scene_of(kind)).map(one => Placed { figure: one.figure(), place: one.place() })
+  of(scene_of(kind)).map(one => Placed { figure: one.figure(), place: one.place })
 }
 
 fn Placed.head(self) -> List<Mark> { @place.marks(@figure.head) }

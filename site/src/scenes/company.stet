@@ -8,16 +8,14 @@ import ../figures/portrait { Sitting }
 import ../figures/pose { Placement, Pose }
 import ../rules/mark { Mark, Style }
 
-// A paler animal in the distance. A negative scale makes it face left.
-pub fn afar(edit scene: Sketch, body: Anatomy, at: Vec2, scale: F32, stoop: F32 = 0) {
+// A paler animal in the distance.
+pub fn afar(edit scene: Sketch, body: Anatomy, place: Placement, stoop: F32 = 0) {
   animal = Figure(body, Pose { stride: scene.within(0.6), sway: scene.within(3), stoop })
-  place = Placement { at, scale: scale.abs(), facing: scale.sign() }
   portrait.block_in(edit scene, animal, Sitting { place, tone: 0.56, nearness: -3 + place.scale })
 }
 
-pub fn youngster(edit scene: Sketch, body: Anatomy, at: Vec2, scale: F32) {
+pub fn youngster(edit scene: Sketch, body: Anatomy, place: Placement) {
   animal = Figure(body, Pose { stride: scene.within(1), lift: scene.between(0, 0.8), gape: 0.5 })
-  place = Placement { at, scale: scale.abs(), facing: scale.sign() }
   sitting = Sitting { place, tone: 0.86, nearness: 2.5 }
   portrait.block_in(edit scene, animal, sitting)
   portrait.eye(edit scene, animal, sitting)

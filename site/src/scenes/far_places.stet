@@ -5,7 +5,7 @@ import ../art/sketch { Coat, Sketch }
 import ../figures/anatomy { Anatomy }
 import ../figures/figure { Figure }
 import ../figures/portrait { Sitting }
-import ../figures/pose { Placement, Pose }
+import ../figures/pose { Placement, Pose, facing_left, facing_right }
 import ../rules/mark { Style }
 import ../scenery/land { Planting }
 import ../scenery/plants
@@ -57,7 +57,7 @@ pub fn falls(edit scene: Sketch) {
 
 pub fn dunes(edit scene: Sketch, body: Anatomy) {
   for k in 0..4 {
-    company.afar(edit scene, body, vec2(26 + F32(k) * 22, 72), 0.13 + F32(k) * 0.025)
+    company.afar(edit scene, body, facing_right(26 + F32(k) * 22, 72, 0.13 + F32(k) * 0.025))
   }
 
   for row in 0..5 {
@@ -81,7 +81,7 @@ pub fn dunes(edit scene: Sketch, body: Anatomy) {
 
 pub fn rivals(edit scene: Sketch, body: Anatomy) {
   rival = Figure(body, Pose { lift: 0.4, gape: 1, sway: 2 })
-  place = Placement { at: vec2(119, 86), scale: 0.66, facing: -1 }
+  place = facing_left(119, 86, 0.66)
   portrait.paint(edit scene, rival, Sitting { place, tone: 0.88, nearness: 0.2 })
   land.footing(edit scene, place.at, 24)
   land.slope(edit scene, :air, land.skyline(edit scene, 72, 12, 14), 30, 0.6, -6)
@@ -96,7 +96,7 @@ pub fn rivals(edit scene: Sketch, body: Anatomy) {
 const crater = vec2(48, 27)
 
 pub fn volcano(edit scene: Sketch, body: Anatomy) {
-  company.afar(edit scene, body, vec2(36, 80), 0.26)
+  company.afar(edit scene, body, facing_right(36, 80, 0.26))
   cone = [
     vec2(-50, 42), vec2(-18, 24), vec2(-6, -1), vec2(0, 1), vec2(6, -1), vec2(22, 28), vec2(84, 46),
   ]
@@ -160,7 +160,7 @@ fn ammonite(edit scene: Sketch, at: Vec2) {
 }
 
 pub fn snow(edit scene: Sketch, body: Anatomy) {
-  company.youngster(edit scene, body, vec2(42, 90), 0.3)
+  company.youngster(edit scene, body, facing_right(42, 90, 0.3))
   land.slope(edit scene, :earth, land.skyline(edit scene, 62, 44, 20), 80, 0.03, -6.5)
   land.slope(edit scene, :air, land.skyline(edit scene, 70, 18, 13), 40, 0.3, -6)
   land.slope(edit scene, :earth, land.skyline(edit scene, 76, 5, 7), 50, 0.06, -4)

@@ -3,6 +3,7 @@ import shading { Vec2, direction, vec2 }
 import ../art/shapes
 import ../art/sketch { Sketch }
 import ../figures/anatomy { Anatomy }
+import ../figures/pose { facing_left, facing_right }
 import ../rules/mark { Style }
 import ../scenery/land { Planting }
 import ../scenery/plants
@@ -13,8 +14,8 @@ import ./company
 const bracken = Planting { plant: :fern, count: 13, level: 82, height: 7, tone: 0.58, nearness: -1 }
 
 pub fn fern_plain(edit scene: Sketch, body: Anatomy) {
-  company.afar(edit scene, body, vec2(138, 77), 0.27, stoop: 0.9)
-  company.afar(edit scene, body, vec2(30, 76), 0.2)
+  company.afar(edit scene, body, facing_right(138, 77, 0.27), stoop: 0.9)
+  company.afar(edit scene, body, facing_right(30, 76, 0.2))
   land.mountains(edit scene, 68)
   land.plain(edit scene, 72)
   land.far_trees(edit scene, :tree_fern, 6, 20)
@@ -26,9 +27,9 @@ pub fn fern_plain(edit scene: Sketch, body: Anatomy) {
 }
 
 pub fn nesting_ground(edit scene: Sketch, body: Anatomy) {
-  company.youngster(edit scene, body, vec2(100, 96), 0.19)
-  company.youngster(edit scene, body, vec2(151, 87), -0.17)
-  company.afar(edit scene, body, vec2(136, 74), -0.3)
+  company.youngster(edit scene, body, facing_right(100, 96, 0.19))
+  company.youngster(edit scene, body, facing_left(151, 87, 0.17))
+  company.afar(edit scene, body, facing_left(136, 74, 0.3))
   company.nest(edit scene, vec2(128, 91), 1.1, 2.2)
   company.nest(edit scene, vec2(50, 95), 0.9, 2.2)
   company.nest(edit scene, vec2(24, 80), 0.55, -1)
@@ -41,8 +42,8 @@ pub fn nesting_ground(edit scene: Sketch, body: Anatomy) {
 }
 
 pub fn flood(edit scene: Sketch, body: Anatomy) {
-  company.afar(edit scene, body, vec2(30, 72), 0.42)
-  company.afar(edit scene, body, vec2(142, 70), 0.32)
+  company.afar(edit scene, body, facing_right(30, 72, 0.42))
+  company.afar(edit scene, body, facing_right(142, 70, 0.32))
   land.slope(edit scene, :earth, land.skyline(edit scene, 62, 16, 11), 36, 0.4, -6)
   water.waves(edit scene, :air, 68, 2, 0.45, -2)
   water.waves(edit scene, :air, 76, 3.4, 0.62, 1)
@@ -54,7 +55,7 @@ pub fn flood(edit scene: Sketch, body: Anatomy) {
 }
 
 pub fn forest(edit scene: Sketch, body: Anatomy) {
-  company.afar(edit scene, body, vec2(138, 78), -0.3)
+  company.afar(edit scene, body, facing_left(138, 78, 0.3))
   land.plain(edit scene, 72)
   firs = Planting { plant: :conifer, count: 22, level: 73, height: 36, tone: 0.17, nearness: -5 }
   land.grow(edit scene, firs)
@@ -76,9 +77,9 @@ pub fn forest(edit scene: Sketch, body: Anatomy) {
 }
 
 pub fn rains(edit scene: Sketch, body: Anatomy) {
-  company.youngster(edit scene, body, vec2(52, 94), 0.23)
-  company.youngster(edit scene, body, vec2(112, 96), 0.25)
-  company.youngster(edit scene, body, vec2(141, 91), 0.28)
+  company.youngster(edit scene, body, facing_right(52, 94, 0.23))
+  company.youngster(edit scene, body, facing_right(112, 96, 0.25))
+  company.youngster(edit scene, body, facing_right(141, 91, 0.28))
   land.mountains(edit scene, 70)
   land.slope(edit scene, :earth, land.skyline(edit scene, 73, 3, 7), 60, 0.3, -4)
   land.far_trees(edit scene, :tree_fern, 6, 26)
@@ -94,7 +95,7 @@ pub fn rains(edit scene: Sketch, body: Anatomy) {
 }
 
 pub fn first_flowers(edit scene: Sketch, body: Anatomy) {
-  company.afar(edit scene, body, vec2(140, 77), -0.24, stoop: 0.9)
+  company.afar(edit scene, body, facing_left(140, 77, 0.24), stoop: 0.9)
   land.mountains(edit scene, 70)
   land.plain(edit scene, 72)
   land.far_trees(edit scene, :broadleaf, 7, 18)

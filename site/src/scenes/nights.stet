@@ -3,6 +3,7 @@ import shading { vec2, vec3 }
 import ../art/shapes
 import ../art/sketch { Sketch }
 import ../figures/anatomy { Anatomy }
+import ../figures/pose { facing_right }
 import ../rules/mark { Style }
 import ../scenery/land { Planting }
 import ../scenery/sky
@@ -29,7 +30,7 @@ pub fn lake(edit scene: Sketch) {
 }
 
 pub fn comet(edit scene: Sketch, body: Anatomy) {
-  company.afar(edit scene, body, vec2(134, 80), 0.26)
+  company.afar(edit scene, body, facing_right(134, 80, 0.26))
   land.slope(edit scene, :air, land.skyline(edit scene, 70, 18, 16), 60, 0.85, -6)
   land.slope(edit scene, :earth, land.skyline(edit scene, 75, 4, 7), 90, 0.88, -4)
   land.grow(edit scene, Planting { ..pines, count: 14, level: 75 })

@@ -1,10 +1,9 @@
 // The kinds of scene, and how the host stands in each.
-import shading { vec2 }
 import ../art/sketch { Sketch }
 import ../figures/anatomy { Anatomy }
 import ../figures/figure { Figure }
 import ../figures/portrait { Sitting }
-import ../figures/pose { Placement, Pose }
+import ../figures/pose { Placement, Pose, facing_right }
 import ../figures/species { Species }
 import ../scenery/land
 import ../scenery/plants { Plant }
@@ -96,7 +95,7 @@ pub fn Setting.pose(self) -> Pose {
   }
 }
 
-pub fn Setting.place(self) -> Placement { Placement { at: vec2(@x, sketch.ground), scale: @scale } }
+pub fn Setting.place(self) -> Placement { facing_right(@x, sketch.ground, @scale) }
 
 // The order matters, since the marks of a coat are painted in the order that they're planned.
 pub fn Setting.compose(self, edit scene: Sketch, body: Anatomy) {
