@@ -14,6 +14,9 @@ const feeding_pitch: F32 = 0.75
 // How far the back slopes when the animal is right up on its hind legs.
 const rearing_angle: F32 = 0.8
 
+// The most that a fine part measures, from the back of its root to its tip, on a full-sized animal.
+const fine_part_size: F32 = 3.6
+
 pub data Figure {
   spine: List<Mark>,
   head: List<Mark>,
@@ -55,6 +58,9 @@ pub fn Figure.new(body: Anatomy, pose: Pose) -> Figure {
 pub fn Figure.silhouette(self) -> List<Mark> {
   @spine + @head + @near_limbs + @far_limbs + @thumbs + @horns + @frills + @crests
 }
+
+// Whether a mark is as small as a tooth or a little spine, which a small animal goes without.
+pub fn is_fine_part(mark: Mark) -> Bool { mark.length() + mark.radii.x <= fine_part_size }
 
 // Where a knot goes as the body tips forward or rears, sinks or leaps, and bobs with each step.
 fn carried(body: Anatomy, pose: Pose, knot: Vec3) -> Vec3 {

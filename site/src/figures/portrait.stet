@@ -54,7 +54,7 @@ pub fn block_in(edit scene: Sketch, animal: Figure, sitting: Sitting) {
 }
 
 fn large_enough(marks: [Mark], sitting: Sitting) -> List<Mark> {
-  marks.filter(mark => sitting.place.scale > 0.7 or mark.length() + mark.radii.x > 3.6)
+  marks.filter(mark => sitting.place.scale > 0.7 or not figure.is_fine_part(mark))
 }
 
 pub fn paint(edit scene: Sketch, animal: Figure, sitting: Sitting) {

@@ -42,7 +42,7 @@ fn remember(edit scene: Sketch, kind: Species, cloud: Placement) {
   sky.cloud(edit scene, cloud.at + vec2(-1, 3), 11)
   style = Style { tone: 0, nearness: -7 }
   for mark in Figure(kind.anatomy(), Pose {}).silhouette() {
-    if mark.length() + mark.radii.x < 3.6 { continue }
+    if figure.is_fine_part(mark) { continue }
     scene.add_animal(:leaf, [cloud.mark(Mark { ..mark, radii: mark.radii + 0.3, style })])
   }
 }
