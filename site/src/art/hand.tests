@@ -64,7 +64,7 @@ test "a hand is pale under the three dark skies, and dark under all the others" 
 
 test "a hand goes on scenery sooner than on an animal, and nowhere if animals fill the wall" {
   var scene = Sketch(1, 0)
-  scene.add(:figure, shapes.dab(vec2(70, 40), 45, Style {}))
+  scene.add_animal(:figure, [shapes.dab(vec2(70, 40), 45, Style {})])
   for _ in 0..5 { scene.add(:leaf, shapes.dab(vec2(150, 40), 35, Style {})) }
   expect hand_in(scene).all(mark => mark.from.x > 115)
 

@@ -17,8 +17,8 @@ pub const overhang: F32 = 16
 // What a mark is a part of. The coats are painted in this order.
 pub type Coat = figure | earth | leaf | air | accent
 
-// An animal's marks aren't all in the figure coat. A crest waits for the bright vein, and a
-// pterosaur is painted with the leaves.
+// An animal's mark is painted even if it's off the wall, and no handprint covers it. It may be in
+// any coat: a crest waits for the bright vein, and a pterosaur is painted with the leaves.
 pub data Planned { coat: Coat, mark: Mark, is_animal: Bool }
 
 pub type Sketch { pub chance: Chance, pub readonly planned: List<Planned> = [] }
@@ -27,10 +27,18 @@ pub fn Sketch.new(seed: Int, scene: Int) -> Sketch {
   Sketch { chance: Chance(seed, stream: scene) }
 }
 
+// Adds scenery. The figure coat is for animals alone.
 pub fn Sketch.add(edit self, coat: Coat, mark: Mark) {
-  @planned.push(Planned { coat, mark, is_animal: coat == :figure })
+  require coat != :figure
+
+  @planned.push(Planned { coat, mark, is_animal: false })
 }
 
+pub fn Sketch.add_all(edit self, coat: Coat, marks: [Mark]) {
+  for mark in marks { @add(coat, mark) }
+}
+
+// This is the only way that a mark becomes an animal's. The child counts as one.
 pub fn Sketch.add_animal(edit self, coat: Coat, marks: [Mark]) {
   claim identical(
     @planned,
@@ -38,10 +46,6 @@ pub fn Sketch.add_animal(edit self, coat: Coat, marks: [Mark]) {
   )
 
   @planned += marks.map(mark => Planned { coat, mark, is_animal: true })
-}
-
-pub fn Sketch.add_all(edit self, coat: Coat, marks: [Mark]) {
-  for mark in marks { @add(coat, mark) }
 }
 
 pub fn Sketch.between(edit self, low: F32, high: F32) -> F32 { @chance.between(low, high) }

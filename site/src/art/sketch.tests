@@ -7,7 +7,7 @@ test "each mark is given a grain of the mineral that it waits for" {
   )
   plan.add(:accent, sun)
   plan.add(:air, cloud)
-  plan.add(:figure, animal)
+  plan.add_animal(:figure, [animal])
   (marks, grains) = (plan.fit(0), strata.grains())
   expect marks.size == 800
   expect [sun, cloud, animal].map(mark => marks.find(mark).map(k => grains[k]))
@@ -27,10 +27,15 @@ test "a mark that only reaches over the edge of the wall is kept, and one beyond
 test "an animal keeps a mark that's off the wall, in any coat" {
   var plan = Sketch(1, 0)
   (tail, crest) = (shapes.dab(vec2(-9, 50), 2, Style {}), shapes.dab(vec2(80, -9), 2, Style {}))
-  plan.add(:figure, tail)
+  plan.add_animal(:figure, [tail])
   plan.add_animal(each(Coat.all), [crest])
   marks = plan.fit(0)
   expect marks.has(tail) and marks.has(crest)
+}
+
+fn add_dab(edit plan: Sketch, coat: Coat, at: shading.Vec2) {
+  dab = shapes.dab(at, 1, Style {})
+  if coat == :figure { plan.add_animal(coat, [dab]) } else { plan.add(coat, dab) }
 }
 
 // A plan that spends every grain of a scene, with all the coats mixed up and no two marks alike.
@@ -39,7 +44,7 @@ fn full_plan(scene: SceneId) -> Sketch {
   for layer in reverse strata.layers(scene) {
     coats = Coat.all.filter(coat => pigment_for(coat, strata.band_of(scene)) == layer.pigment)
     for k in 0..layer.grains {
-      plan.add(coats[k % coats.size], shapes.dab(vec2(F32(plan.planned.size), 0), 1, Style {}))
+      add_dab(edit plan, coats[k % coats.size], vec2(F32(plan.planned.size), 0))
     }
   }
 
@@ -59,6 +64,6 @@ test "in every scene, a plan can spend the last grain, and each mark still gets 
 test "a plan with one mark too many can't be paid for, in any coat" {
   scene: SceneId = each(0, strata.last_scene)
   var plan = full_plan(scene)
-  plan.add(each(Coat.all), shapes.dab(vec2(1, 1), 1, Style {}))
+  add_dab(edit plan, each(Coat.all), vec2(1, 1))
   expect not plan.is_affordable(scene)
 }

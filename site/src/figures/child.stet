@@ -88,7 +88,7 @@ pub fn paint(edit scene: Sketch, pose: Pose, place: Placement) {
   for piece in pieces(pose) {
     style = Style { tone: piece.stuff.tone, shade: -0.05, nearness: F32(Int(piece.stuff)) / 100 }
     mark = place.mark(Mark { ..piece.mark, style })
-    scene.add(:figure, mark)
+    scene.add_animal(:figure, [mark])
     if piece.stuff.coat == :accent { scene.add_animal(:accent, [mark]) }
   }
 }

@@ -47,9 +47,10 @@ fn remember(edit scene: Sketch, kind: Species, cloud: Placement) {
   }
 }
 
-// The pebble gets one stroke for its own portrait.
+// The pebble gets one stroke for its own portrait. That's planned as a part of the child who holds
+// it, so that it's painted with her, in the red of its core, and no handprint can cover it.
 fn sparkle(edit scene: Sketch, at: Vec2) {
-  scene.add(:figure, shapes.dab(at, 0.9, Style { nearness: 1 }))
+  scene.add_animal(:figure, [shapes.dab(at, 0.9, Style { nearness: 1 })])
   for k in 0..7 {
     outward = direction(F32(k) * 0.5 - 2.3)
     tip = at + outward * (7 - F32(k % 2) * 2)
