@@ -15,3 +15,11 @@ pub fn Chance.between(edit self, low: F32, high: F32) -> F32 {
 pub fn Chance.within(edit self, reach: F32) -> F32 { @between(-reach, reach) }
 
 pub fn Chance.below(edit self, count: Int) -> Int { @rng.below(count) }
+
+// Skips the next `count` numbers, and returns a copy that starts with them. What comes next here is
+// then the same however many the copy uses.
+pub fn Chance.set_aside(edit self, count: Size) -> Chance {
+  reserved = copy self
+  for _ in 0..count { _ = @rng.float() }
+  reserved
+}

@@ -200,14 +200,16 @@ const arch_beds = [
   vec3(142, 60, 11),
 ]
 
-// The rest of the scene is drawn by the same dice, and its brushwork goes by each stroke's turn. So
-// that it stays as it is, the arch always takes this many throws, 38 marks of earth and 28 of leaf.
-const arch_throws = 151
+// A scene takes its random numbers from one sequence. The arch has a fixed share of that, so that
+// it can be reshaped without moving the hills, plants and sky that are planned after it. It uses
+// only some of them. Nothing is special about this count, but any other would move all those.
+const arch_random_numbers = 151
 
 // One mass of stone, which is lit from above, stained, bedded and cracked. A few firs stand on it.
+// A stroke's brushwork goes by its turn, so the rest of the canyon also stays as it is only while
+// this has 38 marks of earth and 28 of leaf.
 fn arch(edit scene: Sketch) {
-  var chance = copy scene.chance
-  for _ in 0..arch_throws { _ = scene.within(1) }
+  var chance = scene.chance.set_aside(arch_random_numbers)
 
   rock = Style { tone: 0.3, nearness: -6 }
   middle = shapes.chain(arch_middle, rock)

@@ -18,8 +18,9 @@ fn checksum(marks: [Mark]) -> Int {
     .sum()
 }
 
-// These were worked out when the arch was a stack of beds.
-test "apart from the arch, the canyon and its two animals have the strokes that they always had" {
+// The sums are a record of the canyon as it's meant to stay. If a change to the arch alters one,
+// the arch no longer has the same share of random numbers, or as many marks in each coat.
+test "whatever shape the arch has, the rest of the canyon and its two animals keep their strokes" {
   expect [1, 2, 3].map(seed => checksum(canyon(seed))) == [540_445_548, 541_006_278, 535_836_115]
 }
 
