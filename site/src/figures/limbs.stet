@@ -6,7 +6,7 @@ import ./anatomy { Limb }
 import ./pose { Pose }
 
 // How far a foot swings to each side of its hip.
-pub const half_step: F32 = 8
+const half_step: F32 = 8
 
 // How far a leap lifts the whole animal.
 pub const leap_height: F32 = 9

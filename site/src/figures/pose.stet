@@ -21,8 +21,6 @@ pub data Pose {
 
 pub Pose is vector
 
-pub fn Pose.mix(self, other: Pose, t: F32) -> Pose { self + (other - self) * t }
-
 // `facing` is 1 for right and -1 for left. A shadow passes through 0 as it turns round.
 pub data Placement { at: Vec2, scale: F32 = 1, facing: F32 = 1, angle: F32 = 0 }
 
