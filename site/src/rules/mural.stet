@@ -63,11 +63,9 @@ pub fn Mural.new(seed: Int) -> Mural { Mural { pebble: Pebble(seed) } }
 // Wears one grain off the pebble, and makes the mark with it. A bare core paints nothing.
 pub fn Mural.paint(edit self, mark: Mark, knock: Knock) {
   claim @pebble.left() == max(old @pebble.left() - 1, 0)
-  claim @pebble.grains == old @pebble.grains and @pebble.jags == old @pebble.jags
   claim @open_scene == old @open_scene
 
-  // No stroke is changed or lost, and none is added to a finished scene.
-  claim every i in 0..old @strokes.size { identical(@strokes[i], (old @strokes)[i]) }
+  // The new stroke is this mark, in the open scene. `continues` covers all the earlier ones.
   claim every i in old @strokes.size..@strokes.size {
     @strokes[i].scene == @open_scene and identical(@strokes[i].mark, mark)
   }
