@@ -1,7 +1,7 @@
 // Tests that a press does what the viewer meant by it. None of them needs the picture.
 import test_tabs { BoundingBox, BrowserTab, becomes_true, css, wait }
 import ./viewer {
-  handprint, hurry_to, common_screens, look_back, open_world, place, press_at, the_choice, the_end,
+  common_screens, handprint, hurry_to, look_back, open_world, place, press_at, the_choice, the_end,
   title,
 }
 

@@ -92,11 +92,10 @@ fn lose_picture(tab: BrowserTab, meanwhile: fn()) {
 
 // Drags the wall and stops before letting go. It gives the place that was reached, and comes back.
 fn place_after_mouse_drag(tab: BrowserTab) -> Int {
-  tab.point_at(css("#wall"), 40.0, 30.0)
-  tab.pointer_down()
-  tab.point_at(css("#wall"), 340.0, 30.0)
+  put_down(tab, :mouse, 40.0, 30.0)
+  move_to(tab, :mouse, 340.0, 30.0)
   wait(1s)
-  tab.pointer_up()
+  let_go(tab, :mouse)
   reached = place(tab)
   tab.click("Back to now")
   wait(2s)
@@ -106,8 +105,8 @@ fn place_after_mouse_drag(tab: BrowserTab) -> Int {
 test "a touch chooses a shadow, though a finger was on the wall when the picture went" {
   set_time_limit(8m)
   tab = paused_at_the_choice(:touch_screen)
-  tab.finger_down(css("#wall"), 100.0, 30.0)
-  lose_picture(tab, () => tab.finger_up())
+  put_down(tab, :touch_screen, 100.0, 30.0)
+  lose_picture(tab, () => let_go(tab, :touch_screen))
   press_at(tab, :touch_screen, 285.0, 155.0)
   expect title(tab) == "Stegosaurus comes down to the water"
 }
@@ -116,9 +115,8 @@ test "the wall follows only a drag, though a button was held on it when the pict
   set_time_limit(8m)
   tab = paused_at_the_choice(:mouse)
   (now, dragged) = (place(tab), place_after_mouse_drag(tab))
-  tab.point_at(css("#wall"), 100.0, 30.0)
-  tab.pointer_down()
-  lose_picture(tab, () => tab.pointer_up())
+  put_down(tab, :mouse, 100.0, 30.0)
+  lose_picture(tab, () => let_go(tab, :mouse))
   tab.point_at(css("#wall"), 300.0, 30.0)
   expect place(tab) == now
   expect place_after_mouse_drag(tab) == dragged and dragged != now
