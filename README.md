@@ -93,7 +93,7 @@ Tests use each control, read the captions, and cover the following.
 
 **The links between the proofs.** An animal's strokes are planned as an animal's, even off the wall. The painter is given the scene's own plan and hand, and the scenes that are painted and captioned are the ones picked for that life. A press on the bright button always leaves a hand, and no other control does. "Find another pebble" takes the next pebble, which has no hands.
 
-**The story.** It reaches its end, each life opens in a new color, and the date moves on only as the seasons begin. With any host and with generated seeds, every scene can be paid for, each mark gets its intended mineral, only scenery that's off the wall is left out, and every stroke is at least partly on it.
+**The story.** It reaches its end, each life opens in a new color, and the date moves on only as the seasons begin. With any host and with generated seeds, every scene can be paid for, each mark gets its intended mineral, and every stroke is at least partly on the wall. Telling which scenery is off it is only tested too.
 
 **The animals.**
 
